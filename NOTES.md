@@ -1,0 +1,12 @@
+# Notes
+
+## Open questions
+- SPEC.md leaves the integer width open, and asks that an overflow is reported. Weights here are integers of any size, so the odds never overflow, and only time and memory limit a chain. What can overflow is the user's addition, or turning a fraction into Ints, and both report it. Would the owner rather have a limit on the size of a denominator? There is none.
+
+## Rules that must always hold
+1. My odds total exactly one, and every outcome that's listed can happen.
+2. Mapping, chaining, conditioning and summing give me the exact odds, and an expectation is the exact fraction. Nothing is ever rounded.
+3. Equal outcomes merge, so two distributions with the same odds compare equal, however I made them.
+4. Weights and fractions are in lowest terms.
+5. Chaining from or into a certain outcome adds nothing, and regrouping a chain changes nothing.
+6. An impossible condition or an overflow is reported to me, and a possible condition is never refused.
