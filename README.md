@@ -1,0 +1,2 @@
+# odds
+Exact probability distributions over any type of outcome.
