@@ -3,6 +3,8 @@
 pub module
 
 import ./fraction
+import ./outcome
 
+pub trait Outcome = outcome.Outcome
 pub type Fraction = fraction.Fraction
 pub type Overflow = fraction.Overflow
