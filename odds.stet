@@ -1,10 +1,87 @@
 // Exact probability distributions over any type of outcome.
+//
+// A distribution gives each outcome a whole-number weight of any size, so odds are never rounded
+// and never overflow.
 
 pub module
 
+import big { Nat }
 import ./fraction
 import ./outcome
+import ./weights
 
 pub trait Outcome = outcome.Outcome
+pub type Entry<T: Outcome> = weights.Entry<T>
 pub type Fraction = fraction.Fraction
 pub type Overflow = fraction.Overflow
+
+// An outcome's probability is its weight over the total. The entries are in order, with one for
+// each outcome that can happen, and their weights are in lowest terms. So `==` compares the odds.
+pub type Distribution<T: Outcome> { pub readonly entries: List<Entry<T>>, pub readonly total: Nat }
+
+Distribution is Equal
+
+// A distribution prints as {1: 1/4, 2: 3/4}.
+Distribution<T: Outcome + Shown> is Shown {
+  fn text(self) -> Text {
+    parts = @probabilities().map(((value, probability)) => "{value}: {probability}")
+    "\{{parts.join(", ")}}"
+  }
+}
+
+// Why some weights don't make a distribution. `negative` has the position of the first such weight.
+pub type InvalidWeights = negative(Int) | nothing_possible
+
+InvalidWeights is Shown {
+  fn text(self) -> Text {
+    match self {
+      :negative(at) => "the weight at position {at} is negative"
+      :nothing_possible => "no outcome has a weight above zero"
+    }
+  }
+}
+
+pub fn Distribution.certain(take value: T) -> Distribution<T> {
+  normalized([Entry { outcome: value, weight: Nat.from_u64(1) }])
+}
+
+// Gives each item the same chance, so an outcome that's listed twice is twice as likely.
+pub fn Distribution.uniform(outcomes: [T]) -> Distribution<T> fails InvalidWeights {
+  Distribution.of_entries(outcomes.map(value => Entry { outcome: value, weight: Nat.from_u64(1) }))
+}
+
+// An outcome may be listed more than once, and a weight may be zero.
+pub fn Distribution.weighted(pairs: [(T, Int)]) -> Distribution<T> fails InvalidWeights {
+  var entries = List<Entry<T>>()
+  for at, (value, weight) in pairs {
+    if weight < 0 { fail :negative(at) }
+    entries.push(Entry { outcome: value, weight: Nat.from_u64(u64(weight)) })
+  }
+
+  Distribution.of_entries(entries)
+}
+
+// The same as `weighted`, for weights of any size.
+pub fn Distribution.of_entries(take entries: List<Entry<T>>) -> Distribution<T>
+    fails InvalidWeights {
+  if entries.all(entry => entry.weight.is_zero()) { fail :nothing_possible }
+  normalized(entries)
+}
+
+// Returns the chance that the outcome meets a condition.
+pub fn Distribution.probability<T: Outcome, E>(self, condition: fn(T) -> Bool fails E) -> Fraction
+    fails E {
+  Fraction.of_big(weights.add_up(@entries, condition).to_integer(), @total)
+}
+
+// Lists each outcome that can happen, in order, with its probability.
+pub fn Distribution.probabilities(self) -> List<(T, Fraction)> {
+  @entries.map(entry => (entry.outcome, Fraction.of_big(entry.weight.to_integer(), @total)))
+}
+
+// Every distribution is made here. Some entry has to have a weight above zero.
+fn normalized<T: Outcome>(take entries: List<Entry<T>>) -> Distribution<T> {
+  reduced = weights.in_lowest_terms(weights.merged(entries))
+  total = weights.add_up(reduced, _ => true)
+  Distribution { entries: reduced, total }
+}

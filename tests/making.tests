@@ -1,0 +1,62 @@
+import big { Nat }
+import odds { Distribution, Entry, Fraction, Outcome }
+import sim
+import tasks
+import ./model { Recipe, has_odds_of }
+
+test "equal outcomes merge, and weights are put in lowest terms" {
+  spinner = Distribution.weighted([(3, 10), (1, 10), (2, 0), (3, 20)])
+  expect "{spinner}" == "\{1: 1/4, 3: 3/4}"
+  expect spinner == Distribution.uniform([3, 3, 1, 3])
+  expect spinner != Distribution.uniform([3, 1])
+  expect Distribution.weighted([(5, 12)]) == Distribution.certain(5)
+}
+
+test "weights that make no distribution are refused" {
+  expect Distribution<Int>.uniform([]) fails :nothing_possible
+  expect Distribution<Int>.weighted([]) fails :nothing_possible
+  expect Distribution.weighted([(1, 0), (2, 0)]) fails :nothing_possible
+  expect Distribution.weighted([(1, 5), (1, -1), (2, -3)]) fails :negative(1)
+}
+
+test "weights may add up to more than an Int" {
+  most = Int.max_value()
+  heavy = Distribution.weighted([(1, most), (1, most), (1, most), (2, 1)])
+  expect "{heavy.probability(n => n == 2)}" == "1/27670116110564327422"
+}
+
+test "a distribution has the odds of its weights" (recipe: Recipe) {
+  expect has_odds_of(recipe.distribution(), recipe.tickets())
+  expect has_odds_of(Distribution.uniform(recipe.tickets()), recipe.tickets())
+}
+
+test "neither the order nor the scale of the weights matters" (recipe: Recipe, scale: Nat) {
+  factor = scale.add(Nat.from_u64(1))
+  entries = recipe.pairs().reversed().map(((value, weight)) => {
+    Entry { outcome: value, weight: factor.mul(Nat.from_u64(u64(weight))) }
+  })
+
+  expect Distribution.of_entries(entries) == recipe.distribution()
+}
+
+test "a probability is the share of the tickets" (recipe: Recipe, limit: model.Face) {
+  tickets = recipe.tickets()
+  share = Fraction(tickets.count(n => n <= limit), tickets.size)
+  expect recipe.distribution().probability(n => n <= limit) == share
+}
+
+// This ordering is wrong, since it ties cards of one rank.
+data Card { rank: Int, suit: Char }
+
+Card is Outcome {
+  fn is_before(self, other: Self) -> Bool { @rank < other.rank }
+}
+
+test "an ordering that ties unequal outcomes is reported" {
+  sim.allow_panics(1)
+  sevens = [Card { rank: 7, suit: 'H' }, Card { rank: 7, suit: 'S' }]
+  expect tasks.isolated(() => Distribution.uniform(sevens)) fails tasks.StopReport {
+    reason: :panic,
+    ..,
+  }
+}

@@ -1,0 +1,38 @@
+// A slow, plain model of a distribution, which shares no code with the package. It's a bag of
+// equally likely tickets, in which an outcome's weight is the number of tickets that name it.
+
+import big { Nat }
+import odds { Distribution }
+
+// There are few outcomes and small weights, so that outcomes repeat and weights share factors.
+pub type Face = Int where -2 <= it <= 3
+pub type Weight = Int where 0 <= it <= 4
+
+// The first outcome has a weight of at least 1, so that something is possible.
+pub data Recipe { first: Face, extra_weight: Weight, others: [(Face, Weight); 3] }
+
+pub fn Recipe.pairs(self) -> List<(Int, Int)> {
+  var pairs: List<(Int, Int)> = [(@first, @extra_weight + 1)]
+  for (face, weight) in @others { pairs.push((face, weight)) }
+  pairs
+}
+
+pub fn Recipe.distribution(self) -> Distribution<Int> {
+  Distribution.weighted(@pairs()) catch _ { panic("a recipe has a positive weight") }
+}
+
+pub fn Recipe.tickets(self) -> List<Int> {
+  @pairs().flat_map(((face, weight)) => List.filled(weight, face))
+}
+
+// Whether a distribution has just the tickets' outcomes, in order, with their counts in lowest
+// terms.
+pub fn has_odds_of(distribution: Distribution<Int>, tickets: [Int]) -> Bool {
+  runs = tickets.sorted().chunks_by(ticket => ticket).map(run => (run[0], run.size))
+  var common = 0
+  for (_, count) in runs { common = common.gcd(count) }
+
+  expected = runs.map(((value, count)) => (value, Nat.from_u64(u64(count / common))))
+  distribution.entries.map(entry => (entry.outcome, entry.weight)) == expected
+    and distribution.total == Nat.from_u64(u64(tickets.size / common))
+}
