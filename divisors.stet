@@ -19,6 +19,9 @@ pub fn gcd(a: Nat, b: Nat) -> Nat {
   dividend
 }
 
+// Returns the least common multiple of two positive numbers.
+pub fn lcm(a: Nat, b: Nat) -> Nat { a.mul(exact_quotient(b, gcd(a, b))) }
+
 // Divides a number by one of its divisors, so that nothing is rounded.
 pub fn exact_quotient(dividend: Nat, divisor: Nat) -> Nat {
   proved require divides(divisor.value(), dividend.value())

@@ -6,6 +6,7 @@
 pub module
 
 import big { Nat }
+import ./divisors { exact_quotient, lcm }
 import ./fraction
 import ./outcome
 import ./weights
@@ -66,6 +67,36 @@ pub fn Distribution.of_entries(take entries: List<Entry<T>>) -> Distribution<T>
     fails InvalidWeights {
   if entries.all(entry => entry.weight.is_zero()) { fail :nothing_possible }
   normalized(entries)
+}
+
+// Replaces each outcome with `convert` of it. Outcomes that become equal merge.
+pub fn Distribution.map<T: Outcome, U: Outcome, E>(
+  self,
+  convert: fn(T) -> U fails E,
+) -> Distribution<U> fails E {
+  normalized(@entries.map(entry => Entry { outcome: convert(entry.outcome), weight: entry.weight }))
+}
+
+// Draws an outcome, and then draws from the distribution that `next` chooses for it.
+pub fn Distribution.chain<T: Outcome, U: Outcome, E>(
+  self,
+  next: fn(T) -> Distribution<U> fails E,
+) -> Distribution<U> fails E {
+  branches = @entries.map(entry => next(entry.outcome))
+
+  // Weights from different branches can only be added once the branches have the same total.
+  var common_total = Nat.from_u64(1)
+  for branch in branches { common_total = lcm(common_total, branch.total) }
+
+  var paths = List<Entry<U>>()
+  for at, branch in branches {
+    scale = @entries[at].weight.mul(exact_quotient(common_total, branch.total))
+    for entry in branch.entries {
+      paths.push(Entry { outcome: entry.outcome, weight: scale.mul(entry.weight) })
+    }
+  }
+
+  normalized(paths)
 }
 
 // Returns the chance that the outcome meets a condition.

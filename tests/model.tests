@@ -36,3 +36,15 @@ pub fn has_odds_of(distribution: Distribution<Int>, tickets: [Int]) -> Bool {
   distribution.entries.map(entry => (entry.outcome, entry.weight)) == expected
     and distribution.total == Nat.from_u64(u64(tickets.size / common))
 }
+
+// A function from faces to anything, as a table, so that tests can generate it.
+pub fn lookup<T: Copy>(table: [T; 6], face: Int) -> T { table[face + 2] }
+
+// Returns a ticket for each way to draw from one bag and then from the bag that it chooses. Each
+// second bag is repeated until they're all the same size.
+pub fn chained_tickets(first: [Int], second: fn(Int) -> List<Int>) -> List<Int> {
+  bags = first.map(second)
+  var size = 1
+  for bag in bags { size = size / size.gcd(bag.size) * bag.size }
+  bags.flat_map(bag => List.filled_by(size, at => bag[at % bag.size]))
+}

@@ -1,0 +1,82 @@
+import big { Nat }
+import odds { Distribution, Fraction }
+import ./model { Face, Recipe, chained_tickets, has_odds_of, lookup }
+
+fn die(sides: Int) -> Distribution<Int> {
+  Distribution.uniform(List.filled_by(sides, at => at + 1))
+}
+
+test "mapping merges outcomes, and may change their type" {
+  expect die(6).map(n => n > 4) == Distribution.weighted([(false, 2), (true, 1)])
+  expect die(6).map(_ => "any") == Distribution.certain("any")
+}
+
+test "mapping is the same as rewriting each ticket" (recipe: Recipe, table: [Face; 6]) {
+  mapped = recipe.distribution().map(face => Int(lookup(table, face)))
+  expect has_odds_of(mapped, recipe.tickets().map(face => Int(lookup(table, face))))
+}
+
+test "a branch counts by its chance, and not by how many outcomes it has" {
+  expect "{die(3).chain(die)}" == "\{1: 11/18, 2: 5/18, 3: 1/9}"
+}
+
+test "chaining is the same as drawing tickets twice" (recipe: Recipe, table: [Recipe; 6]) {
+  chained = recipe.distribution().chain(face => lookup(table, face).distribution())
+  tickets = chained_tickets(recipe.tickets(), face => lookup(table, face).tickets())
+  expect has_odds_of(chained, tickets)
+}
+
+test "chaining from a certain outcome adds nothing" (start: Face, table: [Recipe; 6]) {
+  chained = Distribution<Int>.certain(start).chain(face => lookup(table, face).distribution())
+  expect chained == lookup(table, start).distribution()
+}
+
+test "chaining into a certain outcome adds nothing" (recipe: Recipe) {
+  expect recipe.distribution().chain(face => Distribution.certain(face)) == recipe.distribution()
+}
+
+test "regrouping a chain changes nothing" (recipe: Recipe, first: [Recipe; 6], then: [Recipe; 6]) {
+  start = recipe.distribution()
+  left =
+    start.chain(a => lookup(first, a).distribution()).chain(b => lookup(then, b).distribution())
+  right =
+    start.chain(a => lookup(first, a).distribution().chain(b => lookup(then, b).distribution()))
+  expect left == right
+}
+
+test "a long chain whose odds stay simple keeps small weights" {
+  var position = Distribution.certain(0)
+  for _ in 0..200 {
+    position = position.chain(at => die(6).map(step => (at + step) % 3))
+  }
+
+  expect position.total == Nat.from_u64(3)
+}
+
+test "a long chain whose odds don't is still exact" {
+  var is_alive = Distribution.certain(true)
+  for _ in 0..200 {
+    is_alive = is_alive.chain(alive => die(6).map(roll => alive and roll > 1))
+  }
+
+  survival = Fraction.of_big(Nat.from_u64(5).pow(200).to_integer(), Nat.from_u64(6).pow(200))
+  expect is_alive.probability(alive => alive) == survival
+}
+
+data Refused { face: Int }
+
+fn refuse_four(face: Int) -> Int {
+  if face == 4 { fail Refused { face } }
+  face
+}
+
+test "the failure of a caller's function is passed on" {
+  expect die(6).map(refuse_four) fails Refused { face: 4 }
+  expect die(6).chain(face => die(refuse_four(face))) fails Refused { face: 4 }
+  expect die(6).probability(face => refuse_four(face) > 1) fails Refused { face: 4 }
+}
+
+test "a caller's function never sees an outcome that can't happen" {
+  never_four = Distribution.weighted([(3, 1), (4, 0)])
+  expect never_four.map(refuse_four) == Distribution.certain(3)
+}
