@@ -5,7 +5,7 @@
 
 pub module
 
-import big { Nat }
+import big { Integer, Nat }
 import ./divisors { exact_quotient, lcm }
 import ./fraction
 import ./outcome
@@ -40,6 +40,13 @@ InvalidWeights is Shown {
       :nothing_possible => "no outcome has a weight above zero"
     }
   }
+}
+
+// No outcome that can happen meets the condition.
+pub data Impossible {}
+
+Impossible is Shown {
+  fn text(self) -> Text { "no possible outcome meets the condition" }
 }
 
 pub fn Distribution.certain(take value: T) -> Distribution<T> {
@@ -99,10 +106,29 @@ pub fn Distribution.chain<T: Outcome, U: Outcome, E>(
   normalized(paths)
 }
 
+// Returns the odds once it's known that the outcome meets a condition.
+pub fn Distribution.given<T: Outcome, E>(self, condition: fn(T) -> Bool fails E) -> Distribution<T>
+    fails E | Impossible {
+  kept = @entries.filter(entry => condition(entry.outcome))
+  if kept.is_empty() { fail Impossible {} }
+  normalized(kept)
+}
+
 // Returns the chance that the outcome meets a condition.
 pub fn Distribution.probability<T: Outcome, E>(self, condition: fn(T) -> Bool fails E) -> Fraction
     fails E {
   Fraction.of_big(weights.add_up(@entries, condition).to_integer(), @total)
+}
+
+// Returns the mean of a score, with each outcome counted by its probability.
+pub fn Distribution.expectation<T: Outcome, E>(self, score: fn(T) -> Int fails E) -> Fraction
+    fails E {
+  var sum = Integer.from_int(0)
+  for entry in @entries {
+    sum = sum.add(entry.weight.to_integer().mul_int(score(entry.outcome)))
+  }
+
+  Fraction.of_big(sum, @total)
 }
 
 // Lists each outcome that can happen, in order, with its probability.

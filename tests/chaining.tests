@@ -1,10 +1,6 @@
 import big { Nat }
 import odds { Distribution, Fraction }
-import ./model { Face, Recipe, chained_tickets, has_odds_of, lookup }
-
-fn die(sides: Int) -> Distribution<Int> {
-  Distribution.uniform(List.filled_by(sides, at => at + 1))
-}
+import ./model { Face, Recipe, chained_tickets, die, has_odds_of, lookup }
 
 test "mapping merges outcomes, and may change their type" {
   expect die(6).map(n => n > 4) == Distribution.weighted([(false, 2), (true, 1)])
@@ -73,6 +69,8 @@ fn refuse_four(face: Int) -> Int {
 test "the failure of a caller's function is passed on" {
   expect die(6).map(refuse_four) fails Refused { face: 4 }
   expect die(6).chain(face => die(refuse_four(face))) fails Refused { face: 4 }
+  expect die(6).given(face => refuse_four(face) > 1) fails Refused { face: 4 }
+  expect die(6).expectation(refuse_four) fails Refused { face: 4 }
   expect die(6).probability(face => refuse_four(face) > 1) fails Refused { face: 4 }
 }
 

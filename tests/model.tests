@@ -48,3 +48,7 @@ pub fn chained_tickets(first: [Int], second: fn(Int) -> List<Int>) -> List<Int> 
   for bag in bags { size = size / size.gcd(bag.size) * bag.size }
   bags.flat_map(bag => List.filled_by(size, at => bag[at % bag.size]))
 }
+
+pub fn die(sides: Int) -> Distribution<Int> {
+  Distribution.uniform(List.filled_by(sides, at => at + 1))
+}
