@@ -106,6 +106,52 @@ pub fn Distribution.chain<T: Outcome, U: Outcome, E>(
   normalized(paths)
 }
 
+// Draws from this distribution and from another, independently, and joins the two outcomes.
+pub fn Distribution.combine<T: Outcome, U: Outcome, V: Outcome, E>(
+  self,
+  other: Distribution<U>,
+  join: fn(T, U) -> V fails E,
+) -> Distribution<V> fails E {
+  var pairs = List<Entry<V>>(), merged_size = 0
+  for left in @entries {
+    for right in other.entries {
+      pairs.push(Entry {
+        outcome: join(left.outcome, right.outcome),
+        weight: left.weight.mul(right.weight),
+      })
+    }
+
+    // Most pairs usually share an outcome, so merging as we go keeps memory near the result's size.
+    if pairs.size > 2 * merged_size {
+      pairs = weights.merged(pairs)
+      merged_size = pairs.size
+    }
+  }
+
+  normalized(pairs)
+}
+
+// Makes `count` independent draws, and adds each in turn to a sum that starts as `zero`. Going from
+// left to right means that `add` needn't be associative, and that the sum can have its own type.
+pub fn Distribution.sum_of<T: Outcome, S: Outcome, E>(
+  self,
+  count: Size,
+  take zero: S,
+  add: fn(S, T) -> S fails E,
+) -> Distribution<S> fails E {
+  var sum = Distribution.certain(zero)
+  for _ in 0..count { sum = sum.combine(self, add) }
+  sum
+}
+
+// The addition of Ints for `sum_of` and `combine`. It fails where `+` would panic.
+pub fn add_ints(a: Int, b: Int) -> Int fails Overflow {
+  claim succeeds == fraction.fits_int(a + b)
+  claim if succeeds { result == a + b }
+
+  a.checked_add(b) else fail Overflow {}
+}
+
 // Returns the odds once it's known that the outcome meets a condition.
 pub fn Distribution.given<T: Outcome, E>(self, condition: fn(T) -> Bool fails E) -> Distribution<T>
     fails E | Impossible {
