@@ -9,7 +9,7 @@ import big { Integer, Nat }
 import ./divisors { exact_quotient, lcm }
 import ./fraction
 import ./outcome
-import ./weights
+import ./weights { Tally }
 
 pub trait Outcome = outcome.Outcome
 pub type Entry<T: Outcome> = weights.Entry<T>
@@ -81,7 +81,7 @@ pub fn Distribution.map<T: Outcome, U: Outcome, E>(
   self,
   convert: fn(T) -> U fails E,
 ) -> Distribution<U> fails E {
-  normalized(@entries.map(entry => Entry { outcome: convert(entry.outcome), weight: entry.weight }))
+  normalized(weights.converted(@entries, convert))
 }
 
 // Draws an outcome, and then draws from the distribution that `next` chooses for it.
@@ -95,15 +95,13 @@ pub fn Distribution.chain<T: Outcome, U: Outcome, E>(
   var common_total = Nat.from_u64(1)
   for branch in branches { common_total = lcm(common_total, branch.total) }
 
-  var paths = List<Entry<U>>()
+  var tally = Tally<U>.new()
   for at, branch in branches {
     scale = @entries[at].weight.mul(exact_quotient(common_total, branch.total))
-    for entry in branch.entries {
-      paths.push(Entry { outcome: entry.outcome, weight: scale.mul(entry.weight) })
-    }
+    tally.add_scaled(branch.entries, scale)
   }
 
-  normalized(paths)
+  normalized(tally.entries)
 }
 
 // Draws from this distribution and from another, independently, and joins the two outcomes.
@@ -112,23 +110,13 @@ pub fn Distribution.combine<T: Outcome, U: Outcome, V: Outcome, E>(
   other: Distribution<U>,
   join: fn(T, U) -> V fails E,
 ) -> Distribution<V> fails E {
-  var pairs = List<Entry<V>>(), merged_size = 0
+  var tally = Tally<V>.new()
   for left in @entries {
-    for right in other.entries {
-      pairs.push(Entry {
-        outcome: join(left.outcome, right.outcome),
-        weight: left.weight.mul(right.weight),
-      })
-    }
-
-    // Most pairs usually share an outcome, so merging as we go keeps memory near the result's size.
-    if pairs.size > 2 * merged_size {
-      pairs = weights.merged(pairs)
-      merged_size = pairs.size
-    }
+    row = weights.converted(other.entries, right => join(left.outcome, right))
+    tally.add_scaled(row, left.weight)
   }
 
-  normalized(pairs)
+  normalized(tally.entries)
 }
 
 // Makes `count` independent draws, and adds each in turn to a sum that starts as `zero`. Going from
