@@ -20,7 +20,17 @@ pub fn gcd(a: Nat, b: Nat) -> Nat {
 }
 
 // Returns the least common multiple of two positive numbers.
-pub fn lcm(a: Nat, b: Nat) -> Nat { a.mul(exact_quotient(b, gcd(a, b))) }
+pub fn lcm(a: Nat, b: Nat) -> Nat {
+  proved require a.value() > 0, b.value() > 0
+  claim result.value() > 0, divides(a.value(), result.value()), divides(b.value(), result.value())
+
+  common = gcd(a, b)
+  proof gcd_divides_both(a.value(), b.value())
+  extra = exact_quotient(b, common)
+  proof big.division_is_unique(a.value() * extra.value(), a.value(), extra.value(), 0)
+  proof big.division_is_unique(a.value() * extra.value(), b.value(), a.value() / common.value(), 0)
+  a.mul(extra)
+}
 
 // Divides a number by one of its divisors, so that nothing is rounded.
 pub fn exact_quotient(dividend: Nat, divisor: Nat) -> Nat {
@@ -63,4 +73,11 @@ pub proof fn gcd_scales(a: Int, b: Int, factor: Int) {
     big.division_is_unique(a * factor, b * factor, a / b, a % b * factor)
     gcd_scales(b, a % b, factor)
   }
+}
+
+pub proof fn divisibility_is_transitive(a: Int, b: Int, c: Int) {
+  require divides(a, b), divides(b, c), c >= 0
+  claim divides(a, c)
+
+  big.division_is_unique(c, a, c / b * (b / a), 0)
 }

@@ -6,10 +6,10 @@
 pub module
 
 import big { Integer, Nat }
-import ./divisors { exact_quotient, lcm }
+import ./divisors { divides, exact_quotient, lcm }
 import ./fraction
 import ./outcome
-import ./weights { Tally }
+import ./weights { Tally, total_weight, weight_of }
 
 pub trait Outcome = outcome.Outcome
 pub type Entry<T: Outcome> = weights.Entry<T>
@@ -19,6 +19,9 @@ pub type Overflow = fraction.Overflow
 // An outcome's probability is its weight over the total. The entries are in order, with one for
 // each outcome that can happen, and their weights are in lowest terms. So `==` compares the odds.
 pub type Distribution<T: Outcome> { pub readonly entries: List<Entry<T>>, pub readonly total: Nat }
+  claim @total.value() == total_weight(@entries), @total.value() > 0
+  claim weights.is_merged(@entries)
+  claim weights.common_factor(@entries) == 1
 
 Distribution is Equal
 
@@ -92,11 +95,12 @@ pub fn Distribution.chain<T: Outcome, U: Outcome, E>(
   branches = @entries.map(entry => next(entry.outcome))
 
   // Weights from different branches can only be added once the branches have the same total.
-  var common_total = Nat.from_u64(1)
-  for branch in branches { common_total = lcm(common_total, branch.total) }
+  common_total = common_total_of(branches)
 
   var tally = Tally<U>.new()
   for at, branch in branches {
+    invariant total_weight(tally.entries) == total_weight(@entries[..at]) * common_total.value()
+
     scale = @entries[at].weight.mul(exact_quotient(common_total, branch.total))
     tally.add_scaled(branch.entries, scale)
   }
@@ -111,7 +115,9 @@ pub fn Distribution.combine<T: Outcome, U: Outcome, V: Outcome, E>(
   join: fn(T, U) -> V fails E,
 ) -> Distribution<V> fails E {
   var tally = Tally<V>.new()
-  for left in @entries {
+  for at, left in @entries {
+    invariant total_weight(tally.entries) == total_weight(@entries[..at]) * other.total.value()
+
     row = weights.converted(other.entries, right => join(left.outcome, right))
     tally.add_scaled(row, left.weight)
   }
@@ -170,9 +176,52 @@ pub fn Distribution.probabilities(self) -> List<(T, Fraction)> {
   @entries.map(entry => (entry.outcome, Fraction.of_big(entry.weight.to_integer(), @total)))
 }
 
-// Every distribution is made here. Some entry has to have a weight above zero.
+// Every distribution is made here.
 fn normalized<T: Outcome>(take entries: List<Entry<T>>) -> Distribution<T> {
-  reduced = weights.in_lowest_terms(weights.merged(entries))
+  proved require total_weight(entries) > 0
+  claim result.has_odds_of(old entries)
+
+  distinct = weights.merged(entries)
+  spec unreduced = distinct
+  reduced = weights.in_lowest_terms(distinct)
+  proof weights.scaling_keeps_odds(unreduced, reduced, weights.common_factor(unreduced))
   total = weights.add_up(reduced, _ => true)
   Distribution { entries: reduced, total }
+}
+
+// Returns the least common multiple of the totals.
+fn common_total_of<T: Outcome>(branches: [Distribution<T>]) -> Nat {
+  claim is_common_total(branches, result.value())
+
+  var common = Nat.from_u64(1)
+  for at, branch in branches {
+    invariant is_common_total(branches[..at], common.value())
+
+    grown = lcm(common, branch.total)
+    prove every done in branches[..at] { divides(done.total.value(), grown.value()) } by {
+      divisors.divisibility_is_transitive(done.total.value(), common.value(), grown.value())
+    }
+
+    common = grown
+  }
+
+  common
+}
+
+// The claims are written in terms of these definitions, which are never compiled.
+
+// Whether the probability of an outcome is exactly `numerator` over `denominator`.
+pub spec fn Distribution.has_chance(self, value: T, numerator: Int, denominator: Int) -> Bool {
+  denominator > 0 and weight_of(@entries, value) * denominator == numerator * @total.value()
+}
+
+// Whether each outcome's probability is its share of the weight of some entries.
+pub spec fn Distribution.has_odds_of(self, entries: [Entry<T>]) -> Bool {
+  every value: T {
+    @has_chance(value, weight_of(entries, value), total_weight(entries))
+  }
+}
+
+pub spec fn is_common_total<T: Outcome>(branches: [Distribution<T>], total: Int) -> Bool {
+  total > 0 and every branch in branches { divides(branch.total.value(), total) }
 }

@@ -1,7 +1,9 @@
 // Lists of weighted outcomes, and the steps that bring one to the only form that its odds have.
 
+part proofs/weights
+
 import big { Nat }
-import ./divisors { exact_quotient, gcd }
+import ./divisors { divides, exact_quotient, gcd, gcd_of }
 import ./outcome { Outcome }
 
 pub data Entry<T: Outcome> { outcome: T, weight: Nat }
@@ -14,6 +16,13 @@ pub fn Tally.new() -> Tally<T> { Tally {} }
 
 // Adds a batch of entries, with each weight multiplied by `scale`.
 pub fn Tally.add_scaled(edit self, take batch: List<Entry<T>>, scale: Nat) {
+  spec before = old @entries
+  claim total_weight(@entries) == total_weight(before) + scale.value() * total_weight(old batch)
+  claim every value: T {
+    weight_of(@entries, value)
+      == weight_of(before, value) + scale.value() * weight_of(old batch, value)
+  }
+
   for entry in take batch {
     @entries.push(Entry { outcome: entry.outcome, weight: scale.mul(entry.weight) })
   }
@@ -26,9 +35,17 @@ pub fn Tally.add_scaled(edit self, take batch: List<Entry<T>>, scale: Nat) {
 
 // Sorts the entries, adds up the weights of equal outcomes, and leaves out those with no weight.
 pub fn merged<T: Outcome>(take entries: List<Entry<T>>) -> List<Entry<T>> {
+  claim is_merged(result)
+  claim total_weight(result) == total_weight(old entries)
+  claim every value: T { weight_of(result, value) == weight_of(old entries, value) }
+
   entries.sort_with((a, b) => a.outcome.is_before(b.outcome))
   var distinct = List<Entry<T>>()
-  for entry in take entries {
+  spec sorted = entries
+  for at, entry in take entries {
+    invariant is_merged(distinct) and total_weight(distinct) == total_weight(sorted[..at])
+    invariant every value: T { weight_of(distinct, value) == weight_of(sorted[..at], value) }
+
     if entry.weight.is_zero() { continue }
     if edit distinct.last() is some(last) {
       if last.outcome == entry.outcome {
@@ -50,16 +67,30 @@ pub fn merged<T: Outcome>(take entries: List<Entry<T>>) -> List<Entry<T>> {
 
 // Divides the weights by their greatest common divisor.
 pub fn in_lowest_terms<T: Outcome>(take entries: List<Entry<T>>) -> List<Entry<T>> {
+  proved require total_weight(entries) > 0
+  claim common_factor(result) == 1
+  claim is_scaled_up(old entries, result, common_factor(old entries))
+
   var common = Nat.zero()
-  for entry in entries {
+  for at, entry in entries {
+    invariant common.value() == common_factor(entries[..at])
+
     common = gcd(entry.weight, common)
-    if common.to_u64() == 1 { return entries }
+    prove common.value() == common_factor(entries[..at + 1])
+    if common.to_u64() == 1 {
+      proof common_factor_stays_one(entries, at + 1)
+      return entries
+    }
   }
 
-  entries.map(entry => Entry {
+  proof common_factor_divides_all(entries)
+  reduced = entries.map(entry => Entry {
     outcome: entry.outcome,
     weight: exact_quotient(entry.weight, common),
   })
+
+  proof common_factor_scales(entries, reduced, common.value())
+  reduced
 }
 
 // Replaces each entry's outcome, and keeps its weight.
@@ -67,15 +98,59 @@ pub fn converted<T: Outcome, U: Outcome, E>(
   entries: [Entry<T>],
   convert: fn(T) -> U fails E,
 ) -> List<Entry<U>> fails E {
+  claim if succeeds { total_weight(result) == total_weight(entries) }
+
   entries.map(entry => Entry { outcome: convert(entry.outcome), weight: entry.weight })
 }
 
 // Adds up the weights of the outcomes that meet a condition.
 pub fn add_up<T: Outcome, E>(entries: [Entry<T>], condition: fn(T) -> Bool fails E) -> Nat fails E {
+  claim if succeeds { result.value() == weight_where(entries, condition) }
+
   var sum = Nat.zero()
   for entry in entries {
     if condition(entry.outcome) { sum = sum.add(entry.weight) }
   }
 
   sum
+}
+
+// The claims are written in terms of these definitions, which are never compiled.
+
+pub spec fn total_weight<T: Outcome>(entries: [Entry<T>]) -> Int {
+  claim result >= 0
+
+  entries.sum(entry => entry.weight.value())
+}
+
+pub spec fn weight_of<T: Outcome>(entries: [Entry<T>], value: T) -> Int {
+  claim result >= 0
+
+  entries.sum(entry => if entry.outcome == value { entry.weight.value() } else { 0 })
+}
+
+pub spec fn weight_where<T: Outcome>(entries: [Entry<T>], condition: fn(T) -> Bool) -> Int {
+  entries.sum(entry => if condition(entry.outcome) { entry.weight.value() } else { 0 })
+}
+
+// Whether every entry has some weight, and comes before the next.
+pub spec fn is_merged<T: Outcome>(entries: [Entry<T>]) -> Bool {
+  (every entry in entries { entry.weight.value() > 0 })
+    and every at in 1..entries.size { entries[at - 1].outcome.is_before(entries[at].outcome) }
+}
+
+// The greatest common divisor of the weights.
+pub spec fn common_factor<T: Outcome>(entries: [Entry<T>]) -> Int {
+  claim result >= 0
+
+  last = entries.last() else return 0
+  gcd_of(last.weight.value(), common_factor(entries[..entries.size - 1]))
+}
+
+// Whether two lists differ only in that each weight in the first is `factor` times as large.
+pub spec fn is_scaled_up<T: Outcome>(large: [Entry<T>], small: [Entry<T>], factor: Int) -> Bool {
+  factor > 0 and large.size == small.size and every at in 0..large.size {
+    large[at].outcome == small[at].outcome
+      and large[at].weight.value() == small[at].weight.value() * factor
+  }
 }

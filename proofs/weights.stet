@@ -1,0 +1,55 @@
+// Lemmas about lists of weighted outcomes.
+
+part of weights
+
+proof fn common_factor_stays_one<T: Outcome>(entries: [Entry<T>], size: Int) {
+  require 0 <= size <= entries.size, common_factor(entries[..size]) == 1
+  claim common_factor(entries) == 1
+
+  if size < entries.size { common_factor_stays_one(entries[..entries.size - 1], size) }
+}
+
+proof fn common_factor_divides_all<T: Outcome>(entries: [Entry<T>]) {
+  claim (common_factor(entries) == 0) == (total_weight(entries) == 0)
+  claim if total_weight(entries) > 0 {
+    every entry in entries { divides(common_factor(entries), entry.weight.value()) }
+  }
+
+  if entries.last() is some(last) {
+    others = entries[..entries.size - 1]
+    common_factor_divides_all(others)
+    if total_weight(entries) > 0 {
+      divisors.gcd_divides_both(last.weight.value(), common_factor(others))
+      prove every entry in others { divides(common_factor(entries), entry.weight.value()) } by {
+        if total_weight(others) > 0 {
+          divisors.divisibility_is_transitive(
+            common_factor(entries),
+            common_factor(others),
+            entry.weight.value(),
+          )
+        }
+      }
+    }
+  }
+}
+
+proof fn common_factor_scales<T: Outcome>(large: [Entry<T>], small: [Entry<T>], factor: Int) {
+  require is_scaled_up(large, small, factor)
+  claim common_factor(large) == common_factor(small) * factor
+
+  if small.last() is some(last) {
+    others = small[..small.size - 1]
+    common_factor_scales(large[..large.size - 1], others, factor)
+    divisors.gcd_scales(last.weight.value(), common_factor(others), factor)
+  }
+}
+
+pub proof fn scaling_keeps_odds<T: Outcome>(large: [Entry<T>], small: [Entry<T>], factor: Int) {
+  require is_scaled_up(large, small, factor)
+  claim total_weight(large) == total_weight(small) * factor
+  claim every value: T { weight_of(large, value) == weight_of(small, value) * factor }
+
+  if small.size > 0 {
+    scaling_keeps_odds(large[..large.size - 1], small[..small.size - 1], factor)
+  }
+}

@@ -1,0 +1,49 @@
+// Code that takes a function is only proved for the functions that it's given. So this file gives
+// each call a lookup in an arbitrary table, which can act as any function does on finitely many
+// outcomes. It has no "pub module" line, so the package's users can't import it.
+
+import ./odds { Distribution, Fraction, Outcome }
+
+pub data Table<K: Key + Owned, V: Owned> { rows: Map<K, V>, otherwise: V }
+
+fn Table.at<K: Key + Owned, V: Owned + Copy>(self, key: K) -> V { @rows.get(key) else @otherwise }
+
+pub fn any_map<T: Outcome + Key, U: Outcome>(
+  start: Distribution<T>,
+  convert: Table<T, U>,
+) -> Distribution<U> {
+  start.map(value => convert.at(value))
+}
+
+pub fn any_chain<T: Outcome + Key, U: Outcome>(
+  start: Distribution<T>,
+  next: Table<T, Distribution<U>>,
+) -> Distribution<U> {
+  start.chain(value => next.at(value))
+}
+
+pub fn any_combination<T: Outcome + Key, U: Outcome + Key, V: Outcome>(
+  left: Distribution<T>,
+  right: Distribution<U>,
+  join: Table<(T, U), V>,
+) -> Distribution<V> {
+  left.combine(right, (a, b) => join.at((a, b)))
+}
+
+pub fn any_condition<T: Outcome + Key>(
+  start: Distribution<T>,
+  condition: Table<T, Bool>,
+) -> Distribution<T> {
+  start.given(value => condition.at(value))
+}
+
+pub fn any_probability<T: Outcome + Key>(
+  start: Distribution<T>,
+  condition: Table<T, Bool>,
+) -> Fraction {
+  start.probability(value => condition.at(value))
+}
+
+pub fn any_expectation<T: Outcome + Key>(start: Distribution<T>, score: Table<T, Int>) -> Fraction {
+  start.expectation(value => score.at(value))
+}
