@@ -9,7 +9,7 @@ import big { Integer, Nat }
 import ./divisors { divides, exact_quotient, lcm }
 import ./fraction
 import ./outcome
-import ./weights { Tally, total_weight, weight_of }
+import ./weights { Tally, total_weight, weight_of, weight_where, weighted_sum }
 
 pub trait Outcome = outcome.Outcome
 pub type Entry<T: Outcome> = weights.Entry<T>
@@ -53,18 +53,44 @@ Impossible is Shown {
 }
 
 pub fn Distribution.certain(take value: T) -> Distribution<T> {
+  claim result.is_certainly(old value)
+
   normalized([Entry { outcome: value, weight: Nat.from_u64(1) }])
 }
 
 // Gives each item the same chance, so an outcome that's listed twice is twice as likely.
 pub fn Distribution.uniform(outcomes: [T]) -> Distribution<T> fails InvalidWeights {
-  Distribution.of_entries(outcomes.map(value => Entry { outcome: value, weight: Nat.from_u64(1) }))
+  claim fails == outcomes.is_empty()
+  claim if succeeds {
+    every value: T {
+      result.has_chance(value, outcomes.count(item => item == value), outcomes.size)
+    }
+  }
+
+  entries = outcomes.map(value => Entry { outcome: value, weight: Nat.from_u64(1) })
+  prove total_weight(entries) == outcomes.size
+  prove every value: T {
+    weight_of(entries, value) == outcomes.count(item => item == value)
+  }
+
+  Distribution.of_entries(entries)
 }
 
 // An outcome may be listed more than once, and a weight may be zero.
 pub fn Distribution.weighted(pairs: [(T, Int)]) -> Distribution<T> fails InvalidWeights {
+  spec sum = pairs.sum(pair => pair.1)
+  claim succeeds == (pairs.all(pair => pair.1 >= 0) and sum > 0)
+  claim if succeeds {
+    every value: T { result.has_chance(value, listed_weight(pairs, value), sum) }
+  }
+
   var entries = List<Entry<T>>()
   for at, (value, weight) in pairs {
+    invariant total_weight(entries) == pairs[..at].sum(pair => pair.1)
+    invariant every other: T {
+      weight_of(entries, other) == listed_weight(pairs[..at], other)
+    }
+
     if weight < 0 { fail :negative(at) }
     entries.push(Entry { outcome: value, weight: Nat.from_u64(u64(weight)) })
   }
@@ -75,6 +101,9 @@ pub fn Distribution.weighted(pairs: [(T, Int)]) -> Distribution<T> fails Invalid
 // The same as `weighted`, for weights of any size.
 pub fn Distribution.of_entries(take entries: List<Entry<T>>) -> Distribution<T>
     fails InvalidWeights {
+  claim fails == (total_weight(old entries) == 0)
+  claim if succeeds { result.has_odds_of(old entries) }
+
   if entries.all(entry => entry.weight.is_zero()) { fail :nothing_possible }
   normalized(entries)
 }
@@ -84,6 +113,16 @@ pub fn Distribution.map<T: Outcome, U: Outcome, E>(
   self,
   convert: fn(T) -> U fails E,
 ) -> Distribution<U> fails E {
+  claim if succeeds {
+    every value: U {
+      result.has_chance(
+        value,
+        weight_where(@entries, source => convert(source) == value),
+        @total.value(),
+      )
+    }
+  }
+
   normalized(weights.converted(@entries, convert))
 }
 
@@ -149,7 +188,25 @@ pub fn add_ints(a: Int, b: Int) -> Int fails Overflow {
 // Returns the odds once it's known that the outcome meets a condition.
 pub fn Distribution.given<T: Outcome, E>(self, condition: fn(T) -> Bool fails E) -> Distribution<T>
     fails E | Impossible {
+  spec kept_weight = weight_where(@entries, condition)
+  claim fails == (kept_weight == 0)
+  claim if succeeds {
+    every value: T {
+      result.has_chance(
+        value,
+        weight_where(@entries, source => source == value and condition(source)),
+        kept_weight,
+      )
+    }
+  }
+
   kept = @entries.filter(entry => condition(entry.outcome))
+  prove total_weight(kept) == kept_weight
+  prove every value: T {
+    weight_of(kept, value)
+      == weight_where(@entries, source => source == value and condition(source))
+  }
+
   if kept.is_empty() { fail Impossible {} }
   normalized(kept)
 }
@@ -157,12 +214,20 @@ pub fn Distribution.given<T: Outcome, E>(self, condition: fn(T) -> Bool fails E)
 // Returns the chance that the outcome meets a condition.
 pub fn Distribution.probability<T: Outcome, E>(self, condition: fn(T) -> Bool fails E) -> Fraction
     fails E {
+  claim if succeeds {
+    result.is_ratio(weight_where(@entries, condition), @total.value())
+  }
+
   Fraction.of_big(weights.add_up(@entries, condition).to_integer(), @total)
 }
 
 // Returns the mean of a score, with each outcome counted by its probability.
 pub fn Distribution.expectation<T: Outcome, E>(self, score: fn(T) -> Int fails E) -> Fraction
     fails E {
+  claim if succeeds {
+    result.is_ratio(weighted_sum(@entries, score), @total.value())
+  }
+
   var sum = Integer.from_int(0)
   for entry in @entries {
     sum = sum.add(entry.weight.to_integer().mul_int(score(entry.outcome)))
@@ -173,6 +238,11 @@ pub fn Distribution.expectation<T: Outcome, E>(self, score: fn(T) -> Int fails E
 
 // Lists each outcome that can happen, in order, with its probability.
 pub fn Distribution.probabilities(self) -> List<(T, Fraction)> {
+  claim result.size == @entries.size
+  claim every at, entry in @entries {
+    result[at].0 == entry.outcome and result[at].1.is_ratio(entry.weight.value(), @total.value())
+  }
+
   @entries.map(entry => (entry.outcome, Fraction.of_big(entry.weight.to_integer(), @total)))
 }
 
@@ -215,6 +285,12 @@ pub spec fn Distribution.has_chance(self, value: T, numerator: Int, denominator:
   denominator > 0 and weight_of(@entries, value) * denominator == numerator * @total.value()
 }
 
+pub spec fn Distribution.is_certainly(self, certain: T) -> Bool {
+  every value: T {
+    @has_chance(value, if value == certain { 1 } else { 0 }, 1)
+  }
+}
+
 // Whether each outcome's probability is its share of the weight of some entries.
 pub spec fn Distribution.has_odds_of(self, entries: [Entry<T>]) -> Bool {
   every value: T {
@@ -224,4 +300,8 @@ pub spec fn Distribution.has_odds_of(self, entries: [Entry<T>]) -> Bool {
 
 pub spec fn is_common_total<T: Outcome>(branches: [Distribution<T>], total: Int) -> Bool {
   total > 0 and every branch in branches { divides(branch.total.value(), total) }
+}
+
+pub spec fn listed_weight<T: Outcome>(pairs: [(T, Int)], value: T) -> Int {
+  pairs.sum(pair => if pair.0 == value { pair.1 } else { 0 })
 }

@@ -99,6 +99,11 @@ pub fn converted<T: Outcome, U: Outcome, E>(
   convert: fn(T) -> U fails E,
 ) -> List<Entry<U>> fails E {
   claim if succeeds { total_weight(result) == total_weight(entries) }
+  claim if succeeds {
+    every value: U {
+      weight_of(result, value) == weight_where(entries, source => convert(source) == value)
+    }
+  }
 
   entries.map(entry => Entry { outcome: convert(entry.outcome), weight: entry.weight })
 }
@@ -131,6 +136,10 @@ pub spec fn weight_of<T: Outcome>(entries: [Entry<T>], value: T) -> Int {
 
 pub spec fn weight_where<T: Outcome>(entries: [Entry<T>], condition: fn(T) -> Bool) -> Int {
   entries.sum(entry => if condition(entry.outcome) { entry.weight.value() } else { 0 })
+}
+
+pub spec fn weighted_sum<T: Outcome>(entries: [Entry<T>], score: fn(T) -> Int) -> Int {
+  entries.sum(entry => entry.weight.value() * score(entry.outcome))
 }
 
 // Whether every entry has some weight, and comes before the next.
