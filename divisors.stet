@@ -36,6 +36,7 @@ pub fn lcm(a: Nat, b: Nat) -> Nat {
 pub fn exact_quotient(dividend: Nat, divisor: Nat) -> Nat {
   proved require divides(divisor.value(), dividend.value())
   claim result.value() * divisor.value() == dividend.value()
+  claim result.value() == dividend.value() / divisor.value()
 
   division = dividend.div_rem(divisor) else never
   division.quotient

@@ -6,9 +6,10 @@
 pub module
 
 import big { Integer, Nat }
-import ./divisors { divides, exact_quotient, lcm }
+import ./divisors { exact_quotient, lcm }
 import ./fraction
 import ./outcome
+import ./proofs/mixtures
 import ./weights { Tally, total_weight, weight_of, weight_where, weighted_sum }
 
 pub trait Outcome = outcome.Outcome
@@ -24,6 +25,12 @@ pub type Distribution<T: Outcome> { pub readonly entries: List<Entry<T>>, pub re
   claim weights.common_factor(@entries) == 1
 
 Distribution is Equal
+
+// A distribution can be an outcome, as when it's uncertain which die was picked. The order has no
+// meaning of its own.
+pub Distribution<T: Outcome> is Outcome {
+  fn is_before(self, other: Self) -> Bool { @entries.is_before(other.entries) }
+}
 
 // A distribution prints as {1: 1/4, 2: 3/4}.
 Distribution<T: Outcome + Shown> is Shown {
@@ -123,7 +130,12 @@ pub fn Distribution.map<T: Outcome, U: Outcome, E>(
     }
   }
 
-  normalized(weights.converted(@entries, convert))
+  entries = weights.converted(@entries, convert)
+  prove every value: U {
+    weight_of(entries, value) == weight_where(@entries, source => convert(source) == value)
+  }
+
+  normalized(entries)
 }
 
 // Draws an outcome, and then draws from the distribution that `next` chooses for it.
@@ -131,20 +143,9 @@ pub fn Distribution.chain<T: Outcome, U: Outcome, E>(
   self,
   next: fn(T) -> Distribution<U> fails E,
 ) -> Distribution<U> fails E {
-  branches = @entries.map(entry => next(entry.outcome))
+  claim if succeeds { result.is_mixture(weights.converted(@entries, next)) }
 
-  // Weights from different branches can only be added once the branches have the same total.
-  common_total = common_total_of(branches)
-
-  var tally = Tally<U>.new()
-  for at, branch in branches {
-    invariant total_weight(tally.entries) == total_weight(@entries[..at]) * common_total.value()
-
-    scale = @entries[at].weight.mul(exact_quotient(common_total, branch.total))
-    tally.add_scaled(branch.entries, scale)
-  }
-
-  normalized(tally.entries)
+  mixture(weights.converted(@entries, next))
 }
 
 // Draws from this distribution and from another, independently, and joins the two outcomes.
@@ -153,11 +154,29 @@ pub fn Distribution.combine<T: Outcome, U: Outcome, V: Outcome, E>(
   other: Distribution<U>,
   join: fn(T, U) -> V fails E,
 ) -> Distribution<V> fails E {
+  claim if succeeds {
+    every value: V {
+      result.has_chance(
+        value,
+        paired_weight(@entries, other.entries, join, value),
+        @total.value() * other.total.value(),
+      )
+    }
+  }
+
   var tally = Tally<V>.new()
   for at, left in @entries {
     invariant total_weight(tally.entries) == total_weight(@entries[..at]) * other.total.value()
+    invariant every value: V {
+      weight_of(tally.entries, value) == paired_weight(@entries[..at], other.entries, join, value)
+    }
 
     row = weights.converted(other.entries, right => join(left.outcome, right))
+    prove every value: V {
+      weight_of(row, value)
+        == weight_where(other.entries, right => join(left.outcome, right) == value)
+    }
+
     tally.add_scaled(row, left.weight)
   }
 
@@ -259,19 +278,44 @@ fn normalized<T: Outcome>(take entries: List<Entry<T>>) -> Distribution<T> {
   Distribution { entries: reduced, total }
 }
 
-// Returns the least common multiple of the totals.
-fn common_total_of<T: Outcome>(branches: [Distribution<T>]) -> Nat {
-  claim is_common_total(branches, result.value())
+// Picks a branch by its weight, and draws from it.
+fn mixture<T: Outcome>(branches: [Entry<Distribution<T>>]) -> Distribution<T> {
+  proved require total_weight(branches) > 0
+  claim result.is_mixture(branches)
+
+  // Weights from different branches can only be added once the branches have the same total.
+  common = common_total(branches)
+  var tally = Tally<T>.new()
+  for at, branch in branches {
+    invariant total_weight(tally.entries) == total_weight(branches[..at]) * common.value()
+    invariant every value: T {
+      weight_of(tally.entries, value) == mixed_weight(branches[..at], common.value(), value)
+    }
+
+    scale = branch.weight.mul(exact_quotient(common, branch.outcome.total))
+    prove every value: T {
+      scale.value() * weight_of(branch.outcome.entries, value)
+        == branch.weight.value() * branch.outcome.share_of(common.value(), value)
+    }
+
+    tally.add_scaled(branch.outcome.entries, scale)
+  }
+
+  mixed = normalized(tally.entries)
+  proof mixtures.any_common_total_will_do(mixed, branches, common.value())
+  mixed
+}
+
+// Returns the least common multiple of the branches' totals.
+fn common_total<T: Outcome>(branches: [Entry<Distribution<T>>]) -> Nat {
+  claim mixtures.is_common_total(branches, result.value())
 
   var common = Nat.from_u64(1)
   for at, branch in branches {
-    invariant is_common_total(branches[..at], common.value())
+    invariant mixtures.is_common_total(branches[..at], common.value())
 
-    grown = lcm(common, branch.total)
-    prove every done in branches[..at] { divides(done.total.value(), grown.value()) } by {
-      divisors.divisibility_is_transitive(done.total.value(), common.value(), grown.value())
-    }
-
+    grown = lcm(common, branch.outcome.total)
+    proof mixtures.multiple_is_common_total(branches[..at], common.value(), grown.value())
     common = grown
   }
 
@@ -298,8 +342,51 @@ pub spec fn Distribution.has_odds_of(self, entries: [Entry<T>]) -> Bool {
   }
 }
 
-pub spec fn is_common_total<T: Outcome>(branches: [Distribution<T>], total: Int) -> Bool {
-  total > 0 and every branch in branches { divides(branch.total.value(), total) }
+// Whether each outcome's probability is the sum, over the branches, of the chance of the branch
+// times the chance that the branch gives that outcome.
+pub spec fn Distribution.is_mixture(self, branches: [Entry<Distribution<T>>]) -> Bool {
+  @is_mixture_over(branches, product_of_totals(branches))
+}
+
+// The same, with the branches' fractions written over a common denominator.
+pub spec fn Distribution.is_mixture_over(
+  self,
+  branches: [Entry<Distribution<T>>],
+  common: Int,
+) -> Bool {
+  every value: T {
+    @has_chance(value, mixed_weight(branches, common, value), total_weight(branches) * common)
+  }
+}
+
+pub spec fn mixed_weight<T: Outcome>(
+  branches: [Entry<Distribution<T>>],
+  common: Int,
+  value: T,
+) -> Int {
+  weighted_sum(branches, branch => branch.share_of(common, value))
+}
+
+// An outcome's probability times `whole`, which has to be a multiple of the total.
+pub spec fn Distribution.share_of(self, whole: Int, value: T) -> Int {
+  whole / @total.value() * weight_of(@entries, value)
+}
+
+pub spec fn product_of_totals<T: Outcome>(branches: [Entry<Distribution<T>>]) -> Int {
+  claim result > 0
+
+  last = branches.last() else return 1
+  product_of_totals(branches[..branches.size - 1]) * last.outcome.total.value()
+}
+
+// The sum of the products of the weights, over the pairs that join to make `value`.
+pub spec fn paired_weight<T: Outcome, U: Outcome, V: Outcome>(
+  lefts: [Entry<T>],
+  rights: [Entry<U>],
+  join: fn(T, U) -> V,
+  value: V,
+) -> Int {
+  weighted_sum(lefts, left => weight_where(rights, right => join(left, right) == value))
 }
 
 pub spec fn listed_weight<T: Outcome>(pairs: [(T, Int)], value: T) -> Int {

@@ -8,6 +8,13 @@ import ./outcome { Outcome }
 
 pub data Entry<T: Outcome> { outcome: T, weight: Nat }
 
+pub Entry<T: Outcome> is Outcome {
+  fn is_before(self, other: Self) -> Bool {
+    if @outcome != other.outcome { return @outcome.is_before(other.outcome) }
+    @weight.compare(other.weight) < 0
+  }
+}
+
 // Collects the entries of a chain or a combination. Most of those usually share an outcome, so it
 // merges them whenever their number has doubled, which keeps its memory near the result's.
 pub type Tally<T: Outcome> { pub readonly entries: List<Entry<T>> = [], merged_size: Size = 0 }
@@ -98,12 +105,13 @@ pub fn converted<T: Outcome, U: Outcome, E>(
   entries: [Entry<T>],
   convert: fn(T) -> U fails E,
 ) -> List<Entry<U>> fails E {
-  claim if succeeds { total_weight(result) == total_weight(entries) }
   claim if succeeds {
-    every value: U {
-      weight_of(result, value) == weight_where(entries, source => convert(source) == value)
+    result.size == entries.size and every at, entry in entries {
+      result[at].outcome == convert(entry.outcome) and result[at].weight == entry.weight
     }
   }
+
+  claim if succeeds { total_weight(result) == total_weight(entries) }
 
   entries.map(entry => Entry { outcome: convert(entry.outcome), weight: entry.weight })
 }

@@ -53,3 +53,23 @@ pub proof fn scaling_keeps_odds<T: Outcome>(large: [Entry<T>], small: [Entry<T>]
     scaling_keeps_odds(large[..large.size - 1], small[..small.size - 1], factor)
   }
 }
+
+pub proof fn weighted_sums_scale<T: Outcome>(
+  entries: [Entry<T>],
+  f: fn(T) -> Int,
+  f_factor: Int,
+  g: fn(T) -> Int,
+  g_factor: Int,
+) {
+  require every entry in entries { f(entry.outcome) * f_factor == g(entry.outcome) * g_factor }
+  claim weighted_sum(entries, f) * f_factor == weighted_sum(entries, g) * g_factor
+
+  if entries.last() is some(last) {
+    weighted_sums_scale(entries[..entries.size - 1], f, f_factor, g, g_factor)
+    big.multiply_both_sides(
+      last.weight.value(),
+      f(last.outcome) * f_factor,
+      g(last.outcome) * g_factor,
+    )
+  }
+}

@@ -40,6 +40,21 @@ test "regrouping a chain changes nothing" (recipe: Recipe, first: [Recipe; 6], t
   expect left == right
 }
 
+test "a chain is a map to distributions, and then a draw from those" (
+  recipe: Recipe,
+  table: [Recipe; 6],
+) {
+  nested = recipe.distribution().map(face => lookup(table, face).distribution())
+  chained = recipe.distribution().chain(face => lookup(table, face).distribution())
+  expect nested.chain(inner => inner) == chained
+}
+
+test "distributions merge as outcomes only if they have the same odds" {
+  loaded = Distribution.weighted([(1, 2), (2, 1)])
+  picked = Distribution.uniform([die(2), loaded, die(4).map(n => n % 2 + 1)])
+  expect picked == Distribution.weighted([(loaded, 1), (die(2), 2)])
+}
+
 test "a long chain whose odds stay simple keeps small weights" {
   var position = Distribution.certain(0)
   for _ in 0..200 {
