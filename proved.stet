@@ -3,6 +3,7 @@
 // outcomes. It has no "pub module" line, so the package's users can't import it.
 
 import ./odds { Distribution, Fraction, Outcome }
+import ./proofs/equality { has_valid_ordering }
 
 pub data Table<K: Key + Owned, V: Owned> { rows: Map<K, V>, otherwise: V }
 
@@ -46,4 +47,19 @@ pub fn any_probability<T: Outcome + Key>(
 
 pub fn any_expectation<T: Outcome + Key>(start: Distribution<T>, score: Table<T, Int>) -> Fraction {
   start.expectation(value => score.at(value))
+}
+
+// The laws hold for any outcome type whose ordering is valid, as these are.
+
+pub proof fn common_orderings_are_valid() {
+  claim has_valid_ordering<Int>(), has_valid_ordering<Bool>(), has_valid_ordering<Text>()
+  claim has_valid_ordering<(Int, Int)>()
+}
+
+pub fn compare_equal<T: Outcome>(a: Distribution<T>, b: Distribution<T>) -> Bool {
+  proved require has_valid_ordering<T>()
+  claim result == a.has_odds_of(b.entries)
+
+  proof equality.same_odds_are_equal(a, b)
+  a == b
 }

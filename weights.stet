@@ -96,7 +96,7 @@ pub fn in_lowest_terms<T: Outcome>(take entries: List<Entry<T>>) -> List<Entry<T
     weight: exact_quotient(entry.weight, common),
   })
 
-  proof common_factor_scales(entries, reduced, common.value())
+  proof common_factors_are_in_proportion(entries, 1, reduced, common.value())
   reduced
 }
 

@@ -33,17 +33,6 @@ proof fn common_factor_divides_all<T: Outcome>(entries: [Entry<T>]) {
   }
 }
 
-proof fn common_factor_scales<T: Outcome>(large: [Entry<T>], small: [Entry<T>], factor: Int) {
-  require is_scaled_up(large, small, factor)
-  claim common_factor(large) == common_factor(small) * factor
-
-  if small.last() is some(last) {
-    others = small[..small.size - 1]
-    common_factor_scales(large[..large.size - 1], others, factor)
-    divisors.gcd_scales(last.weight.value(), common_factor(others), factor)
-  }
-}
-
 pub proof fn scaling_keeps_odds<T: Outcome>(large: [Entry<T>], small: [Entry<T>], factor: Int) {
   require is_scaled_up(large, small, factor)
   claim total_weight(large) == total_weight(small) * factor
@@ -71,5 +60,41 @@ pub proof fn weighted_sums_scale<T: Outcome>(
       f(last.outcome) * f_factor,
       g(last.outcome) * g_factor,
     )
+  }
+}
+
+pub proof fn weight_means_listed<T: Outcome>(entries: [Entry<T>], value: T) {
+  claim (weight_of(entries, value) > 0)
+    == any entry in entries { entry.outcome == value and entry.weight.value() > 0 }
+}
+
+// Whether two lists have the same outcomes, and the same weights once each is multiplied by its
+// factor.
+pub spec fn are_in_proportion<T: Outcome>(
+  a: [Entry<T>],
+  a_factor: Int,
+  b: [Entry<T>],
+  b_factor: Int,
+) -> Bool {
+  a.size == b.size and every at in 0..a.size {
+    a[at].outcome == b[at].outcome
+      and a[at].weight.value() * a_factor == b[at].weight.value() * b_factor
+  }
+}
+
+pub proof fn common_factors_are_in_proportion<T: Outcome>(
+  a: [Entry<T>],
+  a_factor: Int,
+  b: [Entry<T>],
+  b_factor: Int,
+) {
+  require a_factor > 0, b_factor > 0, are_in_proportion(a, a_factor, b, b_factor)
+  claim common_factor(a) * a_factor == common_factor(b) * b_factor
+
+  if a.size > 0 {
+    last = a.size - 1
+    common_factors_are_in_proportion(a[..last], a_factor, b[..last], b_factor)
+    divisors.gcd_scales(a[last].weight.value(), common_factor(a[..last]), a_factor)
+    divisors.gcd_scales(b[last].weight.value(), common_factor(b[..last]), b_factor)
   }
 }
