@@ -62,7 +62,8 @@ Impossible is Shown {
 pub fn Distribution.certain(take value: T) -> Distribution<T> {
   claim result.is_certainly(old value)
 
-  normalized([Entry { outcome: value, weight: Nat.from_u64(1) }])
+  one = Nat.from_u64(1)
+  Distribution { entries: [Entry { outcome: value, weight: one }], total: one }
 }
 
 // Gives each item the same chance, so an outcome that's listed twice is twice as likely.
@@ -265,7 +266,7 @@ pub fn Distribution.probabilities(self) -> List<(T, Fraction)> {
   @entries.map(entry => (entry.outcome, Fraction.of_big(entry.weight.to_integer(), @total)))
 }
 
-// Every distribution is made here.
+// Brings entries to the one form that their odds have.
 fn normalized<T: Outcome>(take entries: List<Entry<T>>) -> Distribution<T> {
   proved require total_weight(entries) > 0
   claim result.has_odds_of(old entries)
@@ -330,9 +331,7 @@ pub spec fn Distribution.has_chance(self, value: T, numerator: Int, denominator:
 }
 
 pub spec fn Distribution.is_certainly(self, certain: T) -> Bool {
-  every value: T {
-    @has_chance(value, if value == certain { 1 } else { 0 }, 1)
-  }
+  @entries.size == 1 and @entries[0].outcome == certain and @total.value() == 1
 }
 
 // Whether each outcome's probability is its share of the weight of some entries.

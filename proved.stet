@@ -2,8 +2,12 @@
 // each call a lookup in an arbitrary table, which can act as any function does on finitely many
 // outcomes. It has no "pub module" line, so the package's users can't import it.
 
-import ./odds { Distribution, Fraction, Outcome }
+part proofs/laws
+
+import ./odds { Distribution, Entry, Fraction, Outcome }
 import ./proofs/equality { has_valid_ordering }
+import ./proofs/mixtures
+import ./weights { weight_of }
 
 pub data Table<K: Key + Owned, V: Owned> { rows: Map<K, V>, otherwise: V }
 
@@ -62,4 +66,30 @@ pub fn compare_equal<T: Outcome>(a: Distribution<T>, b: Distribution<T>) -> Bool
 
   proof equality.same_odds_are_equal(a, b)
   a == b
+}
+
+pub fn chain_from_certain<T: Outcome + Key, U: Outcome>(
+  start: T,
+  next: Table<T, Distribution<U>>,
+) -> Distribution<U> {
+  proved require has_valid_ordering<U>()
+  claim result == next.at(start)
+
+  certain = Distribution.certain(start)
+  chained = certain.chain(value => next.at(value))
+  proof mixture_of_one(chained, weights.converted(certain.entries, value => next.at(value)))
+  chained
+}
+
+pub fn chain_into_certain<T: Outcome>(start: Distribution<T>) -> Distribution<T> {
+  proved require has_valid_ordering<T>()
+  claim result == start
+
+  chained = start.chain(value => Distribution.certain(value))
+  proof mixture_of_certainties(
+    chained,
+    start,
+    weights.converted(start.entries, value => Distribution.certain(value)),
+  )
+  chained
 }

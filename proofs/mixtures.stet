@@ -77,6 +77,7 @@ proof fn change_common_total<T: Outcome>(
       branches,
       branch => branch.share_of(known, value),
       wanted,
+      branches,
       branch => branch.share_of(wanted, value),
       known,
     )

@@ -43,24 +43,34 @@ pub proof fn scaling_keeps_odds<T: Outcome>(large: [Entry<T>], small: [Entry<T>]
   }
 }
 
-pub proof fn weighted_sums_scale<T: Outcome>(
-  entries: [Entry<T>],
-  f: fn(T) -> Int,
-  f_factor: Int,
-  g: fn(T) -> Int,
-  g_factor: Int,
+pub proof fn weighted_sums_scale<A: Outcome, B: Outcome>(
+  a: [Entry<A>],
+  a_score: fn(A) -> Int,
+  a_factor: Int,
+  b: [Entry<B>],
+  b_score: fn(B) -> Int,
+  b_factor: Int,
 ) {
-  require every entry in entries { f(entry.outcome) * f_factor == g(entry.outcome) * g_factor }
-  claim weighted_sum(entries, f) * f_factor == weighted_sum(entries, g) * g_factor
+  require have_same_weights(a, b)
+  require every at in 0..a.size {
+    a_score(a[at].outcome) * a_factor == b_score(b[at].outcome) * b_factor
+  }
 
-  if entries.last() is some(last) {
-    weighted_sums_scale(entries[..entries.size - 1], f, f_factor, g, g_factor)
+  claim weighted_sum(a, a_score) * a_factor == weighted_sum(b, b_score) * b_factor
+
+  if a.size > 0 {
+    last = a.size - 1
+    weighted_sums_scale(a[..last], a_score, a_factor, b[..last], b_score, b_factor)
     big.multiply_both_sides(
-      last.weight.value(),
-      f(last.outcome) * f_factor,
-      g(last.outcome) * g_factor,
+      a[last].weight.value(),
+      a_score(a[last].outcome) * a_factor,
+      b_score(b[last].outcome) * b_factor,
     )
   }
+}
+
+pub spec fn have_same_weights<A: Outcome, B: Outcome>(a: [Entry<A>], b: [Entry<B>]) -> Bool {
+  a.size == b.size and every at in 0..a.size { a[at].weight == b[at].weight }
 }
 
 pub proof fn weight_means_listed<T: Outcome>(entries: [Entry<T>], value: T) {
