@@ -4,10 +4,13 @@
 
 part proofs/laws
 
+import big
+import ./divisors
 import ./odds { Distribution, Entry, Fraction, Outcome }
 import ./proofs/equality { has_valid_ordering }
+import ./proofs/expectations { scaled_mean }
 import ./proofs/mixtures
-import ./weights { weight_of }
+import ./weights { total_weight, weight_of, weighted_sum }
 
 pub data Table<K: Key + Owned, V: Owned> { rows: Map<K, V>, otherwise: V }
 
@@ -24,7 +27,16 @@ pub fn any_chain<T: Outcome + Key, U: Outcome>(
   start: Distribution<T>,
   next: Table<T, Distribution<U>>,
 ) -> Distribution<U> {
-  start.chain(value => next.at(value))
+  claim is_chain(result, start, next)
+
+  chained = start.chain(value => next.at(value))
+  proof mixture_is_chain(
+    chained,
+    start,
+    next,
+    weights.converted(start.entries, value => next.at(value)),
+  )
+  chained
 }
 
 pub fn any_combination<T: Outcome + Key, U: Outcome + Key, V: Outcome>(
@@ -92,4 +104,23 @@ pub fn chain_into_certain<T: Outcome>(start: Distribution<T>) -> Distribution<T>
     weights.converted(start.entries, value => Distribution.certain(value)),
   )
   chained
+}
+
+pub fn regroup_chain<T: Outcome + Key, U: Outcome + Key, V: Outcome>(
+  start: Distribution<T>,
+  first: Table<T, Distribution<U>>,
+  then: Table<U, Distribution<V>>,
+) -> (Distribution<V>, Distribution<V>) {
+  proved require has_valid_ordering<U>(), has_valid_ordering<V>()
+  claim result.0 == result.1
+
+  middle = start.chain(value => first.at(value))
+  left = any_chain(middle, then)
+  right = start.chain(value => any_chain(first.at(value), then))
+
+  // These repeat calls that the chains made. A proof only knows that a call returns if it's code.
+  firsts = weights.converted(start.entries, value => first.at(value))
+  wholes = weights.converted(start.entries, value => any_chain(first.at(value), then))
+  proof groupings_agree(firsts, middle, then, left, wholes, right)
+  (left, right)
 }

@@ -35,6 +35,8 @@ pub proof fn outcomes_are_distinct<T: Outcome>(entries: [Entry<T>]) {
 
   claim every entry in entries { weight_of(entries, entry.outcome) == entry.weight.value() }
 
+  claim every entry in entries { entries.count(other => other.outcome == entry.outcome) == 1 }
+
   if entries.last() is some(last) {
     others = entries[..entries.size - 1]
     outcomes_are_distinct(others)

@@ -108,3 +108,38 @@ pub proof fn common_factors_are_in_proportion<T: Outcome>(
     divisors.gcd_scales(b[last].weight.value(), common_factor(b[..last]), b_factor)
   }
 }
+
+// A sum over some entries can go by the outcomes of another list, if that has each of theirs once.
+pub proof fn weighted_sum_by_outcome<T: Outcome>(
+  entries: [Entry<T>],
+  index: [Entry<T>],
+  score: fn(T) -> Int,
+) {
+  require every entry in entries { index.count(listed => listed.outcome == entry.outcome) == 1 }
+  claim weighted_sum(entries, score)
+    == index.sum(listed => score(listed.outcome) * weight_of(entries, listed.outcome))
+
+  if entries.last() is some(last) {
+    others = entries[..entries.size - 1]
+    weighted_sum_by_outcome(others, index, score)
+    last_entry_adds(entries, index, score)
+  }
+}
+
+proof fn last_entry_adds<T: Outcome>(entries: [Entry<T>], index: [Entry<T>], score: fn(T) -> Int) {
+  require entries.size > 0
+
+  spec last = entries[entries.size - 1]
+  spec others = entries[..entries.size - 1]
+  claim index.sum(listed => score(listed.outcome) * weight_of(entries, listed.outcome))
+    == index.sum(listed => score(listed.outcome) * weight_of(others, listed.outcome))
+      + last.weight.value() * score(last.outcome)
+        * index.count(listed => listed.outcome == last.outcome)
+
+  if index.last() is some(listed) {
+    last_entry_adds(entries, index[..index.size - 1], score)
+    prove weight_of(entries, listed.outcome)
+      == weight_of(others, listed.outcome)
+        + if last.outcome == listed.outcome { last.weight.value() } else { 0 }
+  }
+}
