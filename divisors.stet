@@ -6,6 +6,7 @@ import big { Nat }
 // result, and comparing two distributions depends on that being the greatest.
 pub fn gcd(a: Nat, b: Nat) -> Nat {
   claim result.value() == gcd_of(a.value(), b.value())
+  claim terminates
 
   var dividend = copy a, divisor = copy b
   while dividend.div_rem(divisor) is some(division) {

@@ -35,6 +35,9 @@ pub fn Fraction.new(numerator: Int, denominator: Int = 1) -> Fraction {
 pub fn Fraction.of_big(numerator: Integer, denominator: Nat) -> Fraction {
   require not denominator.is_zero()
   claim result.is_ratio(numerator.value(), denominator.value())
+  claim if 0 <= numerator.value() <= denominator.value() {
+    0 <= result.numerator.value() <= result.denominator.value()
+  }
 
   common = gcd(numerator.magnitude, denominator)
   proof divisors.gcd_divides_both(numerator.magnitude.value(), denominator.value())

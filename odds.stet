@@ -5,6 +5,8 @@
 
 pub module
 
+must only panic explicitly
+
 import big { Integer, Nat }
 import ./divisors { exact_quotient, lcm }
 import ./fraction
@@ -20,6 +22,7 @@ pub type Overflow = fraction.Overflow
 // An outcome's probability is its weight over the total. The entries are in order, with one for
 // each outcome that can happen, and their weights are in lowest terms. So `==` compares the odds.
 pub type Distribution<T: Outcome> { pub readonly entries: List<Entry<T>>, pub readonly total: Nat }
+  where not total.is_zero()
   claim @total.value() == total_weight(@entries), @total.value() > 0
   claim weights.is_merged(@entries)
   claim weights.common_factor(@entries) == 1
@@ -220,6 +223,11 @@ pub fn Distribution.given<T: Outcome, E>(self, condition: fn(T) -> Bool fails E)
     }
   }
 
+  // What has been ruled out is never listed as possible.
+  claim if succeeds {
+    every entry in result.entries { condition(entry.outcome) }
+  }
+
   kept = @entries.filter(entry => condition(entry.outcome))
   prove total_weight(kept) == kept_weight
   prove every value: T {
@@ -228,7 +236,19 @@ pub fn Distribution.given<T: Outcome, E>(self, condition: fn(T) -> Bool fails E)
   }
 
   if kept.is_empty() { fail Impossible {} }
-  normalized(kept)
+  spec allowed = kept
+  narrowed = normalized(kept)
+  prove every entry in narrowed.entries { condition(entry.outcome) } by {
+    weights.weight_means_listed(narrowed.entries, entry.outcome)
+    prove narrowed.has_chance(
+      entry.outcome,
+      weight_of(allowed, entry.outcome),
+      total_weight(allowed),
+    )
+    weights.weight_means_listed(allowed, entry.outcome)
+  }
+
+  narrowed
 }
 
 // Returns the chance that the outcome meets a condition.
@@ -237,6 +257,8 @@ pub fn Distribution.probability<T: Outcome, E>(self, condition: fn(T) -> Bool fa
   claim if succeeds {
     result.is_ratio(weight_where(@entries, condition), @total.value())
   }
+
+  claim if succeeds { 0 <= result.numerator.value() <= result.denominator.value() }
 
   Fraction.of_big(weights.add_up(@entries, condition).to_integer(), @total)
 }

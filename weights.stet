@@ -119,6 +119,7 @@ pub fn converted<T: Outcome, U: Outcome, E>(
 // Adds up the weights of the outcomes that meet a condition.
 pub fn add_up<T: Outcome, E>(entries: [Entry<T>], condition: fn(T) -> Bool fails E) -> Nat fails E {
   claim if succeeds { result.value() == weight_where(entries, condition) }
+  claim if succeeds { result.value() <= total_weight(entries) }
 
   var sum = Nat.zero()
   for entry in entries {

@@ -60,12 +60,17 @@ pub proof fn weighted_sums_scale<A: Outcome, B: Outcome>(
 
   if a.size > 0 {
     last = a.size - 1
+    weight = a[last].weight.value()
+    a_before = weighted_sum(a[..last], a_score)
+    b_before = weighted_sum(b[..last], b_score)
     weighted_sums_scale(a[..last], a_score, a_factor, b[..last], b_score, b_factor)
     big.multiply_both_sides(
-      a[last].weight.value(),
+      weight,
       a_score(a[last].outcome) * a_factor,
       b_score(b[last].outcome) * b_factor,
     )
+    prove weighted_sum(a, a_score) == a_before + weight * a_score(a[last].outcome)
+    prove weighted_sum(b, b_score) == b_before + weight * b_score(b[last].outcome)
   }
 }
 
