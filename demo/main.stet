@@ -4,16 +4,11 @@ import odds { Distribution, Outcome, add_ints }
 
 const armor = 8
 
-// An attack that rolls a 6 hits with three dice, a 3 to 5 with two, and anything less misses.
-table damage_dice(attack: Int) -> Size {
-  6     => 3
-  3..=5 => 2
-  else  => 0
-}
-
 fn balance_an_attack() {
+  // The attack die says how many dice of damage to roll. Two faces say 0, three 2, and one 3.
+  attack_die = Distribution<Size>.weighted([(0, 2), (2, 3), (3, 1)])
   die = Distribution.uniform([1, 2, 3, 4, 5, 6])
-  damage = die.chain(attack => die.sum_of(damage_dice(attack), 0, add_ints))
+  damage = attack_die.chain(count => die.sum_of(count, 0, add_ints))
   wounds = damage.map(points => max(points - armor, 0))
   Console.print("An attack wounds with chance {wounds.probability(n => n > 0)}.")
   Console.print("It makes {wounds.expectation(n => n)} wounds on average.")
