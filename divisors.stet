@@ -27,10 +27,7 @@ pub fn lcm(a: Nat, b: Nat) -> Nat {
 
   common = gcd(a, b)
   proof gcd_divides_both(a.value(), b.value())
-  extra = exact_quotient(b, common)
-  proof big.division_is_unique(a.value() * extra.value(), a.value(), extra.value(), 0)
-  proof big.division_is_unique(a.value() * extra.value(), b.value(), a.value() / common.value(), 0)
-  a.mul(extra)
+  a.mul(exact_quotient(b, common))
 }
 
 // Divides a number by one of its divisors, so that nothing is rounded.
@@ -58,12 +55,7 @@ pub proof fn gcd_divides_both(a: Int, b: Int) {
   decreases b
   claim divides(gcd_of(a, b), a), divides(gcd_of(a, b), b)
 
-  if b > 0 {
-    gcd_divides_both(b, a % b)
-    common = gcd_of(a, b)
-    prove a == (a / b * (b / common) + a % b / common) * common
-    big.division_is_unique(a, common, a / b * (b / common) + a % b / common, 0)
-  }
+  if b > 0 { gcd_divides_both(b, a % b) }
 }
 
 pub proof fn gcd_scales(a: Int, b: Int, factor: Int) {
@@ -71,15 +63,5 @@ pub proof fn gcd_scales(a: Int, b: Int, factor: Int) {
   decreases b
   claim gcd_of(a * factor, b * factor) == gcd_of(a, b) * factor
 
-  if b > 0 {
-    big.division_is_unique(a * factor, b * factor, a / b, a % b * factor)
-    gcd_scales(b, a % b, factor)
-  }
-}
-
-pub proof fn divisibility_is_transitive(a: Int, b: Int, c: Int) {
-  require divides(a, b), divides(b, c), c >= 0
-  claim divides(a, c)
-
-  big.division_is_unique(c, a, c / b * (b / a), 0)
+  if b > 0 { gcd_scales(b, a % b, factor) }
 }

@@ -239,12 +239,6 @@ pub fn Distribution.given<T: Outcome, E>(self, condition: fn(T) -> Bool fails E)
   spec allowed = kept
   narrowed = normalized(kept)
   prove every entry in narrowed.entries { condition(entry.outcome) } by {
-    weights.weight_means_listed(narrowed.entries, entry.outcome)
-    prove narrowed.has_chance(
-      entry.outcome,
-      weight_of(allowed, entry.outcome),
-      total_weight(allowed),
-    )
     weights.weight_means_listed(allowed, entry.outcome)
   }
 
@@ -334,14 +328,7 @@ fn common_total<T: Outcome>(branches: [Entry<Distribution<T>>]) -> Nat {
   claim mixtures.is_common_total(branches, result.value())
 
   var common = Nat.from_u64(1)
-  for at, branch in branches {
-    invariant mixtures.is_common_total(branches[..at], common.value())
-
-    grown = lcm(common, branch.outcome.total)
-    proof mixtures.multiple_is_common_total(branches[..at], common.value(), grown.value())
-    common = grown
-  }
-
+  for branch in branches { common = lcm(common, branch.outcome.total) }
   common
 }
 

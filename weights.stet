@@ -83,7 +83,6 @@ pub fn in_lowest_terms<T: Outcome>(take entries: List<Entry<T>>) -> List<Entry<T
     invariant common.value() == common_factor(entries[..at])
 
     common = gcd(entry.weight, common)
-    prove common.value() == common_factor(entries[..at + 1])
     if common.to_u64() == 1 {
       proof common_factor_stays_one(entries, at + 1)
       return entries

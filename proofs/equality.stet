@@ -40,8 +40,6 @@ pub proof fn outcomes_are_distinct<T: Outcome>(entries: [Entry<T>]) {
   if entries.last() is some(last) {
     others = entries[..entries.size - 1]
     outcomes_are_distinct(others)
-    prove every entry in others { entry.outcome.is_before(last.outcome) }
-    weights.weight_means_listed(others, last.outcome)
   }
 }
 
@@ -60,15 +58,9 @@ proof fn entries_are_in_proportion<T: Outcome>(
 
   outcomes_are_distinct(a)
   outcomes_are_distinct(b)
-  if a.last() is some(last) {
-    weights.weight_means_listed(b, last.outcome)
-    prove weight_of(a, last.outcome) > 0
-  }
 
-  if b.last() is some(last) {
-    weights.weight_means_listed(a, last.outcome)
-    prove weight_of(b, last.outcome) > 0
-  }
+  // Both lists end with the greatest outcome that has any weight.
+  if a.last() is some(last) { weights.weight_means_listed(b, last.outcome) }
 
   if a.size > 0 and b.size > 0 {
     prove a[a.size - 1].outcome == b[b.size - 1].outcome

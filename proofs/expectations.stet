@@ -1,6 +1,5 @@
 // The law of total expectation: a mixture's mean score is the mean of its branches' mean scores.
 
-import big
 import ../odds { Distribution, Entry, Outcome, mixed_weight }
 import ../weights { total_weight, weight_of, weighted_sum }
 import ./equality { has_valid_ordering }
@@ -30,14 +29,7 @@ pub proof fn total_expectation<T: Outcome>(
   equality.outcomes_are_distinct(mixed.entries)
   mixture_has_every_outcome(mixed, branches, common)
   sum_by_branch(branches, mixed.entries, common, score)
-  prove every entry in mixed.entries {
-    entry.weight.value() * (total_weight(branches) * common)
-      == mixed_weight(branches, common, entry.outcome) * mixed.total.value()
-  }
 
-  by_outcome = mixed.entries.sum(
-    listed => score(listed.outcome) * mixed_weight(branches, common, listed.outcome)
-  )
   sums_are_in_proportion(
     mixed.entries,
     total_weight(branches) * common,
@@ -45,11 +37,6 @@ pub proof fn total_expectation<T: Outcome>(
     common,
     mixed.total.value(),
     score,
-  )
-  big.multiply_both_sides(
-    mixed.total.value(),
-    by_outcome,
-    weighted_sum(branches, branch => scaled_mean(branch, common, score)),
   )
 }
 
@@ -72,13 +59,7 @@ pub proof fn mixture_has_every_outcome<T: Outcome>(
       any listed in mixed.entries { listed.outcome == entry.outcome }
     }
   } by {
-    weights.weight_means_listed(branch.outcome.entries, entry.outcome)
     branch_adds_weight(branches, common, entry.outcome)
-    prove mixed.has_chance(
-      entry.outcome,
-      mixed_weight(branches, common, entry.outcome),
-      total_weight(branches) * common,
-    )
     weights.weight_means_listed(mixed.entries, entry.outcome)
   }
 }
@@ -92,7 +73,6 @@ proof fn branch_adds_weight<T: Outcome>(branches: [Entry<Distribution<T>>], comm
 
   if branches.last() is some(last) {
     branch_adds_weight(branches[..branches.size - 1], common, value)
-    prove common / last.outcome.total.value() > 0
   }
 }
 
@@ -117,10 +97,6 @@ proof fn sum_by_branch<T: Outcome>(
     scale = last.weight.value() * (common / last.outcome.total.value())
     sum_by_branch(others, index, common, score)
     weights.weighted_sum_by_outcome(last.outcome.entries, index, score)
-    prove every value: T {
-      mixed_weight(branches, common, value)
-        == mixed_weight(others, common, value) + scale * weight_of(last.outcome.entries, value)
-    }
 
     sums_are_linear(
       index,
@@ -178,11 +154,6 @@ proof fn sums_are_in_proportion<T: Outcome>(
       common,
       other_factor,
       score,
-    )
-    big.multiply_both_sides(
-      score(last.outcome),
-      last.weight.value() * factor,
-      mixed_weight(branches, common, last.outcome) * other_factor,
     )
   }
 }

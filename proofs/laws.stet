@@ -135,9 +135,6 @@ proof fn groupings_agree<U: Outcome + Key, V: Outcome>(
     if divides_all(middle, then, common.value) { left.has_odds_of(right.entries) }
   } by {
     prove every first in firsts { divides_all(first.outcome, then, common.value) }
-    prove every at, whole in wholes {
-      is_chain_over(whole.outcome, firsts[at].outcome, then, common.value)
-    }
 
     prove every value: V {
       left.has_chance(value, weight_of(right.entries, value), right.total.value())
@@ -196,11 +193,6 @@ proof fn chances_agree<U: Outcome, V: Outcome>(
 
   middle_sum = weighted_sum(middle.entries, score)
   expectations.total_expectation(middle, firsts, over_firsts, score)
-  big.multiply_both_sides(
-    common,
-    middle_sum * (total * over_firsts),
-    numerator * middle.total.value(),
-  )
   mixtures.ratios_are_transitive(
     weight_of(left.entries, value),
     left.total.value(),
@@ -268,10 +260,4 @@ proof fn share_is_mean<U: Outcome, V: Outcome>(
   require whole.has_chance(value, weighted_sum(first.entries, score), first.total.value() * common)
   claim whole.share_of(over_whole, value) * (over_first * common)
     == scaled_mean(first, over_first, score) * over_whole
-
-  big.multiply_both_sides(
-    over_whole / whole.total.value() * (over_first / first.total.value()),
-    weight_of(whole.entries, value) * (first.total.value() * common),
-    weighted_sum(first.entries, score) * whole.total.value(),
-  )
 }

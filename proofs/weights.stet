@@ -20,15 +20,6 @@ proof fn common_factor_divides_all<T: Outcome>(entries: [Entry<T>]) {
     common_factor_divides_all(others)
     if total_weight(entries) > 0 {
       divisors.gcd_divides_both(last.weight.value(), common_factor(others))
-      prove every entry in others { divides(common_factor(entries), entry.weight.value()) } by {
-        if total_weight(others) > 0 {
-          divisors.divisibility_is_transitive(
-            common_factor(entries),
-            common_factor(others),
-            entry.weight.value(),
-          )
-        }
-      }
     }
   }
 }
@@ -61,7 +52,6 @@ pub proof fn weighted_sums_scale<A: Outcome, B: Outcome>(
   if a.size > 0 {
     last = a.size - 1
     weight = a[last].weight.value()
-    a_before = weighted_sum(a[..last], a_score)
     b_before = weighted_sum(b[..last], b_score)
     weighted_sums_scale(a[..last], a_score, a_factor, b[..last], b_score, b_factor)
     big.multiply_both_sides(
@@ -69,7 +59,6 @@ pub proof fn weighted_sums_scale<A: Outcome, B: Outcome>(
       a_score(a[last].outcome) * a_factor,
       b_score(b[last].outcome) * b_factor,
     )
-    prove weighted_sum(a, a_score) == a_before + weight * a_score(a[last].outcome)
     prove weighted_sum(b, b_score) == b_before + weight * b_score(b[last].outcome)
   }
 }
@@ -141,10 +130,5 @@ proof fn last_entry_adds<T: Outcome>(entries: [Entry<T>], index: [Entry<T>], sco
       + last.weight.value() * score(last.outcome)
         * index.count(listed => listed.outcome == last.outcome)
 
-  if index.last() is some(listed) {
-    last_entry_adds(entries, index[..index.size - 1], score)
-    prove weight_of(entries, listed.outcome)
-      == weight_of(others, listed.outcome)
-        + if last.outcome == listed.outcome { last.weight.value() } else { 0 }
-  }
+  if index.last() is some(listed) { last_entry_adds(entries, index[..index.size - 1], score) }
 }
