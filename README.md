@@ -1,2 +1,68 @@
 # odds
-Exact probability distributions over any type of outcome.
+Exact probability distributions over any type of outcome. Each outcome has a whole-number weight of any size, kept in lowest terms, so the odds are never rounded and never overflow.
+
+Add the package with `stet add PATH/TO/THIS/FOLDER games/odds`, and then:
+
+```stet
+import games/odds { Distribution, add_ints }
+
+fn main() {
+  die = Distribution.uniform([1, 2, 3, 4, 5, 6])
+  three_dice = die.sum_of(3, 0, add_ints)
+  Console.print("{three_dice.probability(total => total >= 15)}")  // 5/54
+  Console.print("{three_dice.given(total => total >= 15).expectation(total => total)}")  // 63/4
+
+  // Roll again after a 1 or a 2.
+  rerolled = die.chain(roll => if roll <= 2 { die } else { Distribution.certain(roll) })
+  Console.print("{rerolled.map(roll => roll >= 4)}")  // {false: 1/3, true: 2/3}
+}
+```
+
+demo/main.stet is a longer program, which balances an attack in a board game and traces a recessive trait.
+
+| Call | What it gives |
+|-|-|
+| `Distribution.certain(value)` | One outcome, with probability 1. |
+| `Distribution.uniform(outcomes)` | The same chance for each item. It fails with `InvalidWeights` if there are none. |
+| `Distribution.weighted(pairs)` | Odds from `(outcome, weight)` pairs. It fails with `InvalidWeights` if a weight is negative, or none is positive. `of_entries` takes weights of any size. |
+| `map(convert)` | The odds of a function of the outcome. |
+| `chain(next)` | The odds after a second draw, from the distribution that `next` chooses. |
+| `combine(other, join)` | The odds of a function of two independent draws. |
+| `sum_of(count, zero, add)` | The odds of the sum of `count` independent draws. |
+| `given(condition)` | The odds once a condition is known to hold. It fails with `Impossible` if it can't. |
+| `probability(condition)` | The chance of a condition, as a `Fraction`. |
+| `expectation(score)` | The mean of an Int score, as a `Fraction`. |
+| `probabilities()` | Each outcome, in order, with its `Fraction`. `entries` and `total` have the weights. |
+
+If a function that you pass fails, the call fails in the same way. So `add_ints` reports a sum that's too large as `Overflow`, where `(a, b) => a + b` would panic.
+
+A `Fraction` has a `numerator` and a `denominator` of any size, from the `big` library. It has `==` and `compare`, `Fraction(7, 2)` makes one, and `to_ints()` gives both parts or fails with `Overflow`.
+
+## Your own outcomes
+Integers, Bool, Char, Text, fractions and distributions are outcomes already, and so are optionals, pairs, triples and lists of outcomes. Give any other type an ordering:
+
+```stet
+import games/odds { Outcome }
+
+pub type Allele = healthy | faulty
+
+pub Allele is Outcome {
+  fn is_before(self, other: Self) -> Bool { Int(self) < Int(other) }
+}
+```
+
+It has to work as `<` does. If it ties two unequal outcomes of a distribution, such as two cards of one rank, the call panics. If it goes in a circle, as "beats" does in rock, paper, scissors, that may go unnoticed. The probability of any condition is still exact, but an outcome may be listed twice, and `==` may miss that two distributions have the same odds.
+
+## Speed
+`combine`, and each draw of `sum_of`, visits every pair of outcomes. Summing 100 dice takes about 10 ms, and 1,000 dice, whose total weight has 779 digits, about 1.5 s. `chain` holds all of its branches in memory at once.
+
+## What's proved
+- Every distribution's probabilities total exactly one, each listed outcome can happen, and the weights are in lowest terms. So is every fraction.
+- `certain`, `uniform`, `weighted`, `of_entries`, `map`, `chain`, `combine` and `given` give each outcome its exact probability. `probability`, `probabilities` and `expectation` give the exact fraction.
+- Weights and conditions are refused in just the cases above. `add_ints` and `to_ints` give the exact answer if it fits, and fail if it doesn't.
+- If the ordering is valid, two distributions compare equal exactly when their odds are the same.
+- If the orderings are valid, chaining from or into a certain outcome adds nothing, and regrouping a chain changes nothing (proved.stet).
+
+These are about calls that return, with functions that have no effects and can't fail. They're proved for an arbitrary outcome type, with each function given as an arbitrary table. The orderings of Int, Bool, Text and pairs of Ints are proved valid.
+
+That each outcome comes before the next is checked on every call. The rest is only tested: the loop in `sum_of`, functions that can fail, the other orderings, and printing. Most of the tests compare the package with a model that counts equally likely tickets.
