@@ -71,7 +71,7 @@ pub fn Distribution.certain(take value: T) -> Distribution<T> {
 
 // Gives each item the same chance, so an outcome that's listed twice is twice as likely.
 pub fn Distribution.uniform(outcomes: [T]) -> Distribution<T> fails InvalidWeights {
-  claim fails == outcomes.is_empty()
+  claim if outcomes.is_empty() { fails :nothing_possible } else { succeeds }
   claim if succeeds {
     every value: T {
       result.has_chance(value, outcomes.count(item => item == value), outcomes.size)
@@ -91,6 +91,8 @@ pub fn Distribution.uniform(outcomes: [T]) -> Distribution<T> fails InvalidWeigh
 pub fn Distribution.weighted(pairs: [(T, Int)]) -> Distribution<T> fails InvalidWeights {
   spec sum = pairs.sum(pair => pair.1)
   claim succeeds == (pairs.all(pair => pair.1 >= 0) and sum > 0)
+  claim if fails :negative(at) { pairs.find_where(pair => pair.1 < 0) == at }
+  claim (fails :nothing_possible) == pairs.all(pair => pair.1 == 0)
   claim if succeeds {
     every value: T { result.has_chance(value, listed_weight(pairs, value), sum) }
   }
@@ -112,7 +114,7 @@ pub fn Distribution.weighted(pairs: [(T, Int)]) -> Distribution<T> fails Invalid
 // The same as `weighted`, for weights of any size.
 pub fn Distribution.of_entries(take entries: List<Entry<T>>) -> Distribution<T>
     fails InvalidWeights {
-  claim fails == (total_weight(old entries) == 0)
+  claim if total_weight(old entries) == 0 { fails :nothing_possible } else { succeeds }
   claim if succeeds { result.has_odds_of(old entries) }
 
   if entries.all(entry => entry.weight.is_zero()) { fail :nothing_possible }

@@ -1,5 +1,6 @@
 import big { Nat }
 import odds { Distribution, Entry, Fraction, Outcome }
+import runtime
 import sim
 import tasks
 import ./model { Recipe, has_odds_of }
@@ -17,6 +18,13 @@ test "weights that make no distribution are refused" {
   expect Distribution<Int>.weighted([]) fails :nothing_possible
   expect Distribution.weighted([(1, 0), (2, 0)]) fails :nothing_possible
   expect Distribution.weighted([(1, 5), (1, -1), (2, -3)]) fails :negative(1)
+  expect Distribution<Int>.of_entries([]) fails :nothing_possible
+  expect Distribution.of_entries([Entry { outcome: 1, weight: Nat.zero() }]) fails :nothing_possible
+}
+
+test "a negative weight is reported even if nothing else is possible" {
+  expect Distribution.weighted([(1, 0), (2, 0), (3, -1)]) fails :negative(2)
+  expect Distribution.weighted([(1, Int.min_value()), (2, -1)]) fails :negative(0)
 }
 
 test "weights may add up to more than an Int" {
@@ -59,4 +67,7 @@ test "an ordering that ties unequal outcomes is reported" {
     reason: :panic,
     ..,
   }
+
+  stop = try runtime.last_stop()
+  expect stop.message == "is_before has to put one of any two unequal outcomes first"
 }
