@@ -99,10 +99,42 @@ Triple<A: Outcome, B: Outcome, C: Outcome> is Outcome {
 
 List<T: Outcome> is Outcome {
   fn is_before(self, other: Self) -> Bool {
+    claim result == is_earlier_word(self, other)
+
     for at in 0..min(@size, other.size) {
       if self[at] != other[at] { return self[at].is_before(other[at]) }
     }
 
     @size < other.size
   }
+}
+
+// The claims are written in terms of these definitions, which are never compiled.
+
+// Whether `is_before` works as `<` does.
+pub spec fn is_totally_ordered<T: Outcome>() -> Bool {
+  every a: T, b: T, c: T { obey_order_laws(a, b, c) }
+}
+
+// Nothing is before itself, unequal values never tie, and the order never goes in a circle.
+pub spec fn obey_order_laws<T: Outcome>(a: T, b: T, c: T) -> Bool {
+  not a.is_before(a)
+    and (a == b or a.is_before(b) or b.is_before(a))
+    and (not (a.is_before(b) and b.is_before(c)) or a.is_before(c))
+}
+
+// The same as `is_totally_ordered`, except that unequal values may tie.
+pub spec fn is_partially_ordered<T: Outcome>() -> Bool {
+  (every a: T { not a.is_before(a) }) and every a: T {
+    every b: T {
+      every c: T { not (a.is_before(b) and b.is_before(c)) or a.is_before(c) }
+    }
+  }
+}
+
+// Whether a dictionary would list `a` before `b`.
+pub spec fn is_earlier_word<T: Outcome>(a: [T], b: [T]) -> Bool {
+  if b.is_empty() { return false }
+  if a.is_empty() { return true }
+  if a[0] != b[0] { a[0].is_before(b[0]) } else { is_earlier_word(a[1..], b[1..]) }
 }

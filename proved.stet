@@ -4,12 +4,14 @@
 
 part proofs/laws
 
-import big
+import big { Integer, Nat }
 import ./divisors
 import ./odds { Distribution, Entry, Fraction, Outcome }
-import ./proofs/equality { has_valid_ordering }
+import ./outcome { is_partially_ordered, is_totally_ordered, obey_order_laws }
+import ./proofs/equality
 import ./proofs/expectations { scaled_mean }
 import ./proofs/mixtures
+import ./proofs/words
 import ./weights { total_weight, weight_of, weighted_sum }
 
 pub data Table<K: Key + Owned, V: Owned> { rows: Map<K, V>, otherwise: V }
@@ -65,15 +67,100 @@ pub fn any_expectation<T: Outcome + Key>(start: Distribution<T>, score: Table<T,
   start.expectation(value => score.at(value))
 }
 
-// The laws hold for any outcome type whose ordering is valid, as these are.
+// Each of the package's own orderings works as `<` does, if those of its parts do.
 
-pub proof fn common_orderings_are_valid() {
-  claim has_valid_ordering<Int>(), has_valid_ordering<Bool>(), has_valid_ordering<Text>()
-  claim has_valid_ordering<(Int, Int)>()
+pub proof fn simple_types_are_ordered() {
+  claim is_totally_ordered<Int>(), is_totally_ordered<i8>(), is_totally_ordered<i16>()
+  claim is_totally_ordered<i32>(), is_totally_ordered<i128>(), is_totally_ordered<u8>()
+  claim is_totally_ordered<u16>(), is_totally_ordered<u32>(), is_totally_ordered<u64>()
+  claim is_totally_ordered<Bool>(), is_totally_ordered<Char>(), is_totally_ordered<Text>()
+}
+
+pub proof fn big_integers_are_ordered() {
+  claim is_totally_ordered<Integer>()
+
+  prove every a: Integer {
+    every b: Integer { (a == b) == (a.value() == b.value()) }
+  } by {
+    a.equals_by_value(b)
+  }
+}
+
+// Comparing fractions multiplies, which could run out of memory. So this is about any three whose
+// comparisons return, where `is_totally_ordered` would also say that they all do.
+pub proof fn fractions_are_ordered(a: Fraction, b: Fraction, c: Fraction) {
+  claim obey_order_laws(a, b, c)
+
+  equal_ratios_are_equal(a, b)
+}
+
+pub proof fn optionals_are_ordered<T: Outcome>() {
+  require is_totally_ordered<T>()
+  claim is_totally_ordered<T?>()
+}
+
+pub proof fn pairs_are_ordered<A: Outcome, B: Outcome>() {
+  require is_totally_ordered<A>(), is_totally_ordered<B>()
+  claim is_totally_ordered<(A, B)>()
+}
+
+pub proof fn triples_are_ordered<A: Outcome, B: Outcome, C: Outcome>() {
+  require is_totally_ordered<A>(), is_totally_ordered<B>(), is_totally_ordered<C>()
+  claim is_totally_ordered<(A, B, C)>()
+}
+
+pub proof fn lists_are_ordered<T: Outcome>() {
+  require is_totally_ordered<T>()
+  claim is_totally_ordered<List<T>>()
+
+  prove every a: List<T>, b: List<T>, c: List<T> { obey_order_laws<List<T>>(a, b, c) } by {
+    words.words_are_ordered(a, b, c)
+  }
+}
+
+pub proof fn entries_are_ordered<T: Outcome>() {
+  require is_totally_ordered<T>()
+  claim is_totally_ordered<Entry<T>>()
+
+  prove every a: Nat {
+    every b: Nat { (a == b) == (a.value() == b.value()) }
+  } by {
+    a.equals_by_value(b)
+  }
+}
+
+pub proof fn distributions_are_ordered<T: Outcome>() {
+  require is_totally_ordered<T>()
+  claim is_totally_ordered<Distribution<T>>()
+
+  entries_are_ordered<T>()
+  lists_are_ordered<Entry<T>>()
+  prove every a: Distribution<T> {
+    every b: Distribution<T> { a.entries != b.entries or a == b }
+  } by {
+    a.total.equals_by_value(b.total)
+  }
+}
+
+// Fractions compare equal exactly when they have the same value.
+pub proof fn equal_ratios_are_equal(a: Fraction, b: Fraction) {
+  claim (a == b) == a.is_ratio(b.numerator.value(), b.denominator.value())
+
+  divisors.gcd_scales(a.numerator.magnitude.value(), a.denominator.value(), b.denominator.value())
+  divisors.gcd_scales(b.numerator.magnitude.value(), b.denominator.value(), a.denominator.value())
+  a.numerator.equals_by_value(b.numerator)
+  a.denominator.equals_by_value(b.denominator)
+}
+
+// The laws ask less of an ordering. It may tie, since a call that merges tied outcomes panics.
+
+pub proof fn laws_cover_total_orders<T: Outcome>() {
+  require is_totally_ordered<T>()
+  claim is_partially_ordered<T>()
 }
 
 pub fn compare_equal<T: Outcome>(a: Distribution<T>, b: Distribution<T>) -> Bool {
-  proved require has_valid_ordering<T>()
+  proved require is_partially_ordered<T>()
   claim result == a.has_odds_of(b.entries)
 
   proof equality.same_odds_are_equal(a, b)
@@ -84,7 +171,7 @@ pub fn chain_from_certain<T: Outcome + Key, U: Outcome>(
   start: T,
   next: Table<T, Distribution<U>>,
 ) -> Distribution<U> {
-  proved require has_valid_ordering<U>()
+  proved require is_partially_ordered<U>()
   claim result == next.at(start)
 
   certain = Distribution.certain(start)
@@ -94,7 +181,7 @@ pub fn chain_from_certain<T: Outcome + Key, U: Outcome>(
 }
 
 pub fn chain_into_certain<T: Outcome>(start: Distribution<T>) -> Distribution<T> {
-  proved require has_valid_ordering<T>()
+  proved require is_partially_ordered<T>()
   claim result == start
 
   chained = start.chain(value => Distribution.certain(value))
@@ -111,7 +198,7 @@ pub fn regroup_chain<T: Outcome + Key, U: Outcome + Key, V: Outcome>(
   first: Table<T, Distribution<U>>,
   then: Table<U, Distribution<V>>,
 ) -> (Distribution<V>, Distribution<V>) {
-  proved require has_valid_ordering<U>(), has_valid_ordering<V>()
+  proved require is_partially_ordered<U>(), is_partially_ordered<V>()
   claim result.0 == result.1
 
   middle = start.chain(value => first.at(value))

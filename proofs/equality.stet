@@ -1,19 +1,11 @@
 // The proof that a distribution has only one form, so that those with the same odds compare equal.
 
 import ../odds { Distribution, Entry, Outcome }
+import ../outcome { is_partially_ordered }
 import ../weights { common_factor, is_merged, weight_of }
 
-// What `is_before` has to be for a proof. A tie needn't be ruled out, since merging panics at one.
-pub spec fn has_valid_ordering<T: Outcome>() -> Bool {
-  (every a: T { not a.is_before(a) }) and every a: T {
-    every b: T {
-      every c: T { not (a.is_before(b) and b.is_before(c)) or a.is_before(c) }
-    }
-  }
-}
-
 pub proof fn same_odds_are_equal<T: Outcome>(a: Distribution<T>, b: Distribution<T>) {
-  require has_valid_ordering<T>()
+  require is_partially_ordered<T>()
   claim (a == b) == a.has_odds_of(b.entries)
 
   if a.has_odds_of(b.entries) {
@@ -28,7 +20,7 @@ pub proof fn same_odds_are_equal<T: Outcome>(a: Distribution<T>, b: Distribution
 
 // No outcome is listed twice, so an entry has all of its outcome's weight.
 pub proof fn outcomes_are_distinct<T: Outcome>(entries: [Entry<T>]) {
-  require has_valid_ordering<T>(), is_merged(entries)
+  require is_partially_ordered<T>(), is_merged(entries)
   claim every j in 0..entries.size {
     every i in 0..j { entries[i].outcome.is_before(entries[j].outcome) }
   }
@@ -49,7 +41,7 @@ proof fn entries_are_in_proportion<T: Outcome>(
   b: [Entry<T>],
   b_factor: Int,
 ) {
-  require has_valid_ordering<T>(), is_merged(a), is_merged(b), a_factor > 0, b_factor > 0
+  require is_partially_ordered<T>(), is_merged(a), is_merged(b), a_factor > 0, b_factor > 0
   require every value: T {
     weight_of(a, value) * a_factor == weight_of(b, value) * b_factor
   }

@@ -1,8 +1,9 @@
 // The law of total expectation: a mixture's mean score is the mean of its branches' mean scores.
 
 import ../odds { Distribution, Entry, Outcome, mixed_weight }
+import ../outcome { is_partially_ordered }
 import ../weights { total_weight, weight_of, weighted_sum }
-import ./equality { has_valid_ordering }
+import ./equality
 import ./mixtures { is_common_total }
 
 // A distribution's mean score times `whole`, which has to be a multiple of its total.
@@ -20,7 +21,7 @@ pub proof fn total_expectation<T: Outcome>(
   common: Int,
   score: fn(T) -> Int,
 ) {
-  require has_valid_ordering<T>(), is_common_total(branches, common)
+  require is_partially_ordered<T>(), is_common_total(branches, common)
   require mixed.is_mixture_over(branches, common),
     every branch in branches { branch.weight.value() > 0 }
   claim weighted_sum(mixed.entries, score) * (total_weight(branches) * common)

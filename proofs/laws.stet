@@ -3,7 +3,7 @@
 part of proved
 
 proof fn mixture_of_one<T: Outcome>(mixed: Distribution<T>, branches: [Entry<Distribution<T>>]) {
-  require has_valid_ordering<T>(), mixed.is_mixture(branches)
+  require is_partially_ordered<T>(), mixed.is_mixture(branches)
   require branches.size == 1, branches[0].weight.value() == 1
   claim mixed == branches[0].outcome
 
@@ -21,7 +21,7 @@ proof fn mixture_of_certainties<T: Outcome>(
   start: Distribution<T>,
   branches: [Entry<Distribution<T>>],
 ) {
-  require has_valid_ordering<T>(), mixed.is_mixture(branches)
+  require is_partially_ordered<T>(), mixed.is_mixture(branches)
   require weights.have_same_weights(branches, start.entries)
   require every at, branch in branches { branch.outcome.is_certainly(start.entries[at].outcome) }
   claim mixed == start
@@ -121,7 +121,7 @@ proof fn groupings_agree<U: Outcome + Key, V: Outcome>(
   wholes: [Entry<Distribution<V>>],
   right: Distribution<V>,
 ) {
-  require has_valid_ordering<U>(), has_valid_ordering<V>()
+  require is_partially_ordered<U>(), is_partially_ordered<V>()
   require every first in firsts { first.weight.value() > 0 }
   require middle.is_mixture(firsts), is_chain(left, middle, then)
   require weights.have_same_weights(wholes, firsts), right.is_mixture(wholes)
@@ -166,7 +166,7 @@ proof fn chances_agree<U: Outcome, V: Outcome>(
   common: Int,
   score: fn(U) -> Int,
 ) {
-  require has_valid_ordering<U>(), common > 0, every first in firsts { first.weight.value() > 0 }
+  require is_partially_ordered<U>(), common > 0, every first in firsts { first.weight.value() > 0 }
   require middle.is_mixture(firsts)
   require left.has_chance(value, weighted_sum(middle.entries, score), middle.total.value() * common)
   require weights.have_same_weights(wholes, firsts), right.is_mixture(wholes)
