@@ -211,3 +211,64 @@ pub fn regroup_chain<T: Outcome + Key, U: Outcome + Key, V: Outcome>(
   proof groupings_agree(firsts, middle, then, left, wholes, right)
   (left, right)
 }
+
+// Merging never panics if the ordering works as `<` does. Keep this proof out of `merged`, whose
+// steps a user's release has to prove again for each of their types.
+pub fn merging_is_safe<T: Outcome>(take entries: List<Entry<T>>) -> List<Entry<T>> {
+  proved require is_totally_ordered<T>()
+  claim never panics
+
+  prove is_strict_weak_order(entries, (a, b) => a.outcome.is_before(b.outcome))
+  weights.merged(entries)
+}
+
+// Every call comes to an end, and can only panic in merging, or by running out of stack where big
+// multiplies or divides.
+
+pub fn making_is_safe<T: Outcome>(
+  value: T,
+  outcomes: [T],
+  pairs: [(T, Int)],
+  entries: List<Entry<T>>,
+) {
+  claim never panics except [weights.merged, "deep recursion"]
+  claim terminates
+
+  _ = Distribution.certain(value)
+  _ = Distribution.uniform(outcomes) catch _ {}
+  _ = Distribution.weighted(pairs) catch _ {}
+  _ = Distribution.of_entries(entries) catch _ {}
+}
+
+pub fn drawing_is_safe<T: Outcome + Key, U: Outcome + Key, V: Outcome + Key>(
+  start: Distribution<T>,
+  other: Distribution<U>,
+  count: Size,
+  zero: V,
+  convert: Table<T, V>,
+  next: Table<T, Distribution<V>>,
+  join: Table<(T, U), V>,
+  add: Table<(V, T), V>,
+) {
+  claim never panics except [weights.merged, "deep recursion"]
+  claim terminates
+
+  _ = start.map(value => convert.at(value))
+  _ = start.chain(value => next.at(value))
+  _ = start.combine(other, (a, b) => join.at((a, b)))
+  _ = start.sum_of(count, zero, (sum, value) => add.at((sum, value)))
+}
+
+pub fn observing_is_safe<T: Outcome + Key>(
+  start: Distribution<T>,
+  condition: Table<T, Bool>,
+  score: Table<T, Int>,
+) {
+  claim never panics except [weights.merged, "deep recursion"]
+  claim terminates
+
+  _ = start.given(value => condition.at(value)) catch _ {}
+  _ = start.probability(value => condition.at(value))
+  _ = start.expectation(value => score.at(value))
+  _ = start.probabilities()
+}

@@ -52,6 +52,9 @@ pub fn merged<T: Outcome>(take entries: List<Entry<T>>) -> List<Entry<T>> {
   for at, entry in take entries {
     invariant is_merged(distinct) and total_weight(distinct) == total_weight(sorted[..at])
     invariant every value: T { weight_of(distinct, value) == weight_of(sorted[..at], value) }
+    invariant if distinct.last() is some(last) {
+      any i in 0..at { identical(sorted[i].outcome, last.outcome) }
+    }
 
     if entry.weight.is_zero() { continue }
     if edit distinct.last() is some(last) {
