@@ -170,7 +170,7 @@ pub spec fn common_factor<T: Outcome>(entries: [Entry<T>]) -> Int {
 // Whether two lists differ only in that each weight in the first is `factor` times as large.
 pub spec fn is_scaled_up<T: Outcome>(large: [Entry<T>], small: [Entry<T>], factor: Int) -> Bool {
   factor > 0 and large.size == small.size and every at in 0..large.size {
-    large[at].outcome == small[at].outcome
+    identical(large[at].outcome, small[at].outcome)
       and large[at].weight.value() == small[at].weight.value() * factor
   }
 }

@@ -81,7 +81,7 @@ pub spec fn are_in_proportion<T: Outcome>(
   b_factor: Int,
 ) -> Bool {
   a.size == b.size and every at in 0..a.size {
-    a[at].outcome == b[at].outcome
+    identical(a[at].outcome, b[at].outcome)
       and a[at].weight.value() * a_factor == b[at].weight.value() * b_factor
   }
 }

@@ -1,0 +1,79 @@
+#!/bin/sh
+# Adds the package to a new project, as its users do.
+#
+# A user's release proves the package's preconditions again, for their own types and functions,
+# along with every step in the functions that those rest on. So a step that only holds for ordinary
+# outcomes would stop their release, while all of the proofs here still passed.
+set -eu
+
+package=$PWD
+work=$(mktemp -d)
+trap 'rm -rf "$work"' EXIT
+stet new "$work/user" tool empty
+cd "$work/user"
+stet add "$package" games/odds
+rm -f src/*.tests
+
+# The README's example prints what its comments say.
+awk '/^```stet/ { on = 1; next } /^```/ { exit } on' "$package/README.md" > src/main.stet
+sed -n 's|.*Console.print.*  // ||p' src/main.stet > "$work/expected"
+test -s "$work/expected"
+stet run src/main.stet | diff "$work/expected" -
+
+cat > src/main.stet <<'STET'
+import games/odds { Distribution, Fraction, Outcome, add_ints }
+
+// Some values of this type aren't equal to themselves.
+data Length { meters: F64 }
+
+Length is Outcome {
+  fn is_before(self, other: Self) -> Bool { @meters < other.meters }
+}
+
+// Equal values of these two needn't be identical.
+data Faces { seen: Set<Int> }
+
+Faces is Outcome {
+  fn is_before(self, other: Self) -> Bool { @seen.keys().sorted() < other.seen.keys().sorted() }
+}
+
+type Hand { cards: List<Int> }
+
+Hand is Equal {
+  fn equals(self, other: Self) -> Bool { @cards.sorted() == other.cards.sorted() }
+}
+
+Hand is Outcome {
+  fn is_before(self, other: Self) -> Bool { @cards.sorted() < other.cards.sorted() }
+}
+
+// This ordering ties, though not between any cards that are drawn here.
+data Card { rank: Int, suit: Char }
+
+Card is Outcome {
+  fn is_before(self, other: Self) -> Bool { @rank < other.rank }
+}
+
+fn main() {
+  coin = Distribution.uniform([1, 2])
+  show(coin.combine(coin, (a, b) => Length { meters: F64(a + b) / 2.0 }))
+  show(coin.combine(coin, (a, b) => Faces { seen: Set.of([a, b]) }))
+  show(coin.sum_of(2, Hand { cards: [] }, (hand, n) => Hand { cards: hand.cards + [n] }))
+  show(coin.chain(a => coin.map(b => Card { rank: a + b, suit: 'H' })))
+  show(coin.sum_of(2, 0, add_ints).map(n => Fraction(n, 4)))
+
+  // This function has an effect.
+  show(coin.sum_of(2, 0, (a, b) => {
+    Log.line("adding")
+    a + b
+  }))
+}
+
+fn show<T: Outcome>(odds: Distribution<T>) {
+  Console.print("{odds.probabilities().map(pair => pair.1)}")
+}
+STET
+
+stet prove --thorough
+yes '[1/4, 1/2, 1/4]' | head -n 6 > "$work/expected"
+stet run src/main.stet | diff "$work/expected" -
