@@ -12,7 +12,10 @@ import ./divisors { exact_quotient, lcm }
 import ./fraction
 import ./outcome
 import ./proofs/mixtures
-import ./weights { Tally, total_weight, weight_of, weight_where, weighted_sum }
+import ./weights {
+  Tally, always_succeeds, can_fail_with, total_weight, weight_giving, weight_of, weight_where,
+  weighted_sum,
+}
 
 pub trait Outcome = outcome.Outcome
 pub type Entry<T: Outcome> = weights.Entry<T>
@@ -126,19 +129,17 @@ pub fn Distribution.map<T: Outcome, U: Outcome, E>(
   self,
   convert: fn(T) -> U fails E,
 ) -> Distribution<U> fails E {
+  claim succeeds == always_succeeds(@entries, convert)
+  claim if fails problem { can_fail_with(@entries, convert, problem) }
   claim if succeeds {
     every value: U {
-      result.has_chance(
-        value,
-        weight_where(@entries, source => convert(source) == value),
-        @total.value(),
-      )
+      result.has_chance(value, weight_giving(@entries, convert, value), @total.value())
     }
   }
 
   entries = weights.converted(@entries, convert)
   prove every value: U {
-    weight_of(entries, value) == weight_where(@entries, source => convert(source) == value)
+    weight_of(entries, value) == weight_giving(@entries, convert, value)
   }
 
   normalized(entries)
@@ -149,6 +150,8 @@ pub fn Distribution.chain<T: Outcome, U: Outcome, E>(
   self,
   next: fn(T) -> Distribution<U> fails E,
 ) -> Distribution<U> fails E {
+  claim succeeds == always_succeeds(@entries, next)
+  claim if fails problem { can_fail_with(@entries, next, problem) }
   claim if succeeds { result.is_mixture(weights.converted(@entries, next)) }
 
   mixture(weights.converted(@entries, next))
@@ -160,6 +163,14 @@ pub fn Distribution.combine<T: Outcome, U: Outcome, V: Outcome, E>(
   other: Distribution<U>,
   join: fn(T, U) -> V fails E,
 ) -> Distribution<V> fails E {
+  claim succeeds
+    == every left in @entries, right in other.entries { join(left.outcome, right.outcome) succeeds }
+  claim if fails problem {
+    any left in @entries, right in other.entries {
+      join(left.outcome, right.outcome) fails cause and identical(cause, problem)
+    }
+  }
+
   claim if succeeds {
     every value: V {
       result.has_chance(
@@ -172,6 +183,10 @@ pub fn Distribution.combine<T: Outcome, U: Outcome, V: Outcome, E>(
 
   var tally = Tally<V>.new()
   for at, left in @entries {
+    invariant every done in @entries[..at], right in other.entries {
+      join(done.outcome, right.outcome) succeeds
+    }
+
     invariant total_weight(tally.entries) == total_weight(@entries[..at]) * other.total.value()
     invariant every value: V {
       weight_of(tally.entries, value) == paired_weight(@entries[..at], other.entries, join, value)
@@ -180,7 +195,7 @@ pub fn Distribution.combine<T: Outcome, U: Outcome, V: Outcome, E>(
     row = weights.converted(other.entries, right => join(left.outcome, right))
     prove every value: V {
       weight_of(row, value)
-        == weight_where(other.entries, right => join(left.outcome, right) == value)
+        == weight_where(other.entries, right => join(left.outcome, right) returns value)
     }
 
     tally.add_scaled(row, left.weight)
@@ -213,13 +228,14 @@ pub fn add_ints(a: Int, b: Int) -> Int fails Overflow {
 // Returns the odds once it's known that the outcome meets a condition.
 pub fn Distribution.given<T: Outcome, E>(self, condition: fn(T) -> Bool fails E) -> Distribution<T>
     fails E | Impossible {
-  spec kept_weight = weight_where(@entries, condition)
-  claim fails == (kept_weight == 0)
+  spec kept_weight = weight_giving(@entries, condition, true)
+  claim succeeds == (always_succeeds(@entries, condition) and kept_weight > 0)
+  claim (fails Impossible {}) == (always_succeeds(@entries, condition) and kept_weight == 0)
   claim if succeeds {
     every value: T {
       result.has_chance(
         value,
-        weight_where(@entries, source => source == value and condition(source)),
+        weight_where(@entries, source => source == value and condition(source) returns true),
         kept_weight,
       )
     }
@@ -234,7 +250,7 @@ pub fn Distribution.given<T: Outcome, E>(self, condition: fn(T) -> Bool fails E)
   prove total_weight(kept) == kept_weight
   prove every value: T {
     weight_of(kept, value)
-      == weight_where(@entries, source => source == value and condition(source))
+      == weight_where(@entries, source => source == value and condition(source) returns true)
   }
 
   if kept.is_empty() { fail Impossible {} }
@@ -250,8 +266,10 @@ pub fn Distribution.given<T: Outcome, E>(self, condition: fn(T) -> Bool fails E)
 // Returns the chance that the outcome meets a condition.
 pub fn Distribution.probability<T: Outcome, E>(self, condition: fn(T) -> Bool fails E) -> Fraction
     fails E {
+  claim succeeds == always_succeeds(@entries, condition)
+  claim if fails problem { can_fail_with(@entries, condition, problem) }
   claim if succeeds {
-    result.is_ratio(weight_where(@entries, condition), @total.value())
+    result.is_ratio(weight_giving(@entries, condition, true), @total.value())
   }
 
   claim if succeeds { 0 <= result.numerator.value() <= result.denominator.value() }
@@ -262,8 +280,10 @@ pub fn Distribution.probability<T: Outcome, E>(self, condition: fn(T) -> Bool fa
 // Returns the mean of a score, with each outcome counted by its probability.
 pub fn Distribution.expectation<T: Outcome, E>(self, score: fn(T) -> Int fails E) -> Fraction
     fails E {
+  claim succeeds == always_succeeds(@entries, score)
+  claim if fails problem { can_fail_with(@entries, score, problem) }
   claim if succeeds {
-    result.is_ratio(weighted_sum(@entries, score), @total.value())
+    result.is_ratio(weighted_sum(@entries, source => score(source) catch _ { 0 }), @total.value())
   }
 
   var sum = Integer.from_int(0)
@@ -390,13 +410,13 @@ pub spec fn product_of_totals<T: Outcome>(branches: [Entry<Distribution<T>>]) ->
 }
 
 // The sum of the products of the weights, over the pairs that join to make `value`.
-pub spec fn paired_weight<T: Outcome, U: Outcome, V: Outcome>(
+pub spec fn paired_weight<T: Outcome, U: Outcome, V: Outcome, E>(
   lefts: [Entry<T>],
   rights: [Entry<U>],
-  join: fn(T, U) -> V,
+  join: fn(T, U) -> V fails E,
   value: V,
 ) -> Int {
-  weighted_sum(lefts, left => weight_where(rights, right => join(left, right) == value))
+  weighted_sum(lefts, left => weight_where(rights, right => join(left, right) returns value))
 }
 
 pub spec fn listed_weight<T: Outcome>(pairs: [(T, Int)], value: T) -> Int {

@@ -14,30 +14,40 @@ import ./proofs/mixtures
 import ./proofs/words
 import ./weights { total_weight, weight_of, weighted_sum }
 
-pub data Table<K: Key + Owned, V: Owned> { rows: Map<K, V>, otherwise: V }
+pub data Table<K: Key + Owned, V: Owned> {
+  rows: Map<K, V>,
+  otherwise: V,
+  failures: Map<K, Failure>,
+}
+
+pub data Failure { code: Int }
 
 fn Table.at<K: Key + Owned, V: Owned + Copy>(self, key: K) -> V { @rows.get(key) else @otherwise }
+
+fn Table.call<K: Key + Owned, V: Owned + Copy>(self, key: K) -> V fails Failure {
+  if @failures.get(key) is some(failure) { fail failure }
+  @at(key)
+}
 
 pub fn any_map<T: Outcome + Key, U: Outcome>(
   start: Distribution<T>,
   convert: Table<T, U>,
 ) -> Distribution<U> {
-  start.map(value => convert.at(value))
+  start.map(value => convert.call(value))
 }
 
 pub fn any_chain<T: Outcome + Key, U: Outcome>(
   start: Distribution<T>,
   next: Table<T, Distribution<U>>,
 ) -> Distribution<U> {
-  claim is_chain(result, start, next)
+  claim succeeds == every entry in start.entries { not next.failures.has(entry.outcome) }
+  claim if succeeds { is_chain(result, start, next) }
 
-  chained = start.chain(value => next.at(value))
-  proof mixture_is_chain(
-    chained,
-    start,
-    next,
-    weights.converted(start.entries, value => next.at(value)),
-  )
+  chained = start.chain(value => next.call(value))
+
+  // This repeats a call that the chain made. A proof only knows that a call returns if it's code.
+  branches = weights.converted(start.entries, value => next.call(value))
+  proof mixture_is_chain(chained, start, next, branches)
   chained
 }
 
@@ -46,25 +56,30 @@ pub fn any_combination<T: Outcome + Key, U: Outcome + Key, V: Outcome>(
   right: Distribution<U>,
   join: Table<(T, U), V>,
 ) -> Distribution<V> {
-  left.combine(right, (a, b) => join.at((a, b)))
+  left.combine(right, (a, b) => join.call((a, b)))
 }
 
 pub fn any_condition<T: Outcome + Key>(
   start: Distribution<T>,
   condition: Table<T, Bool>,
 ) -> Distribution<T> {
-  start.given(value => condition.at(value))
+  // `given` can't claim this itself, since it can't name the failures that aren't its own.
+  claim if fails Failure(problem) {
+    any entry in start.entries { condition.call(entry.outcome) fails problem }
+  }
+
+  start.given(value => condition.call(value))
 }
 
 pub fn any_probability<T: Outcome + Key>(
   start: Distribution<T>,
   condition: Table<T, Bool>,
 ) -> Fraction {
-  start.probability(value => condition.at(value))
+  start.probability(value => condition.call(value))
 }
 
 pub fn any_expectation<T: Outcome + Key>(start: Distribution<T>, score: Table<T, Int>) -> Fraction {
-  start.expectation(value => score.at(value))
+  start.expectation(value => score.call(value))
 }
 
 // Each of the package's own orderings works as `<` does, if those of its parts do.
@@ -172,11 +187,13 @@ pub fn chain_from_certain<T: Outcome + Key, U: Outcome>(
   next: Table<T, Distribution<U>>,
 ) -> Distribution<U> {
   proved require is_partially_ordered<U>()
-  claim result == next.at(start)
+  claim succeeds == (next.call(start) succeeds)
+  claim if succeeds { result == next.call(start) }
 
   certain = Distribution.certain(start)
-  chained = certain.chain(value => next.at(value))
-  proof mixture_of_one(chained, weights.converted(certain.entries, value => next.at(value)))
+  chained = certain.chain(value => next.call(value))
+  branches = weights.converted(certain.entries, value => next.call(value))
+  proof mixture_of_one(chained, branches)
   chained
 }
 
@@ -199,15 +216,25 @@ pub fn regroup_chain<T: Outcome + Key, U: Outcome + Key, V: Outcome>(
   then: Table<U, Distribution<V>>,
 ) -> (Distribution<V>, Distribution<V>) {
   proved require is_partially_ordered<U>(), is_partially_ordered<V>()
-  claim result.0 == result.1
+  claim if succeeds { result.0 == result.1 }
+  claim if first.failures.is_empty() and then.failures.is_empty() { succeeds }
 
-  middle = start.chain(value => first.at(value))
+  // This loop, `firsts` and `wholes` repeat calls that the chains make, as in `any_chain`.
+  for at, entry in start.entries {
+    invariant every done in start.entries[..at] {
+      first.call(done.outcome) returns branch
+        and any_chain(branch, then) returns whole
+        and is_chain(whole, branch, then)
+    }
+
+    _ = any_chain(first.call(entry.outcome), then)
+  }
+
+  middle = start.chain(value => first.call(value))
   left = any_chain(middle, then)
-  right = start.chain(value => any_chain(first.at(value), then))
-
-  // These repeat calls that the chains made. A proof only knows that a call returns if it's code.
-  firsts = weights.converted(start.entries, value => first.at(value))
-  wholes = weights.converted(start.entries, value => any_chain(first.at(value), then))
+  right = start.chain(value => any_chain(first.call(value), then))
+  firsts = weights.converted(start.entries, value => first.call(value))
+  wholes = weights.converted(start.entries, value => any_chain(first.call(value), then))
   proof groupings_agree(firsts, middle, then, left, wholes, right)
   (left, right)
 }
@@ -253,10 +280,10 @@ pub fn drawing_is_safe<T: Outcome + Key, U: Outcome + Key, V: Outcome + Key>(
   claim never panics except [weights.merged, "deep recursion"]
   claim terminates
 
-  _ = start.map(value => convert.at(value))
-  _ = start.chain(value => next.at(value))
-  _ = start.combine(other, (a, b) => join.at((a, b)))
-  _ = start.sum_of(count, zero, (sum, value) => add.at((sum, value)))
+  _ = start.map(value => convert.call(value)) catch _ {}
+  _ = start.chain(value => next.call(value)) catch _ {}
+  _ = start.combine(other, (a, b) => join.call((a, b))) catch _ {}
+  _ = start.sum_of(count, zero, (sum, value) => add.call((sum, value))) catch _ {}
 }
 
 pub fn observing_is_safe<T: Outcome + Key>(
@@ -267,8 +294,8 @@ pub fn observing_is_safe<T: Outcome + Key>(
   claim never panics except [weights.merged, "deep recursion"]
   claim terminates
 
-  _ = start.given(value => condition.at(value)) catch _ {}
-  _ = start.probability(value => condition.at(value))
-  _ = start.expectation(value => score.at(value))
+  _ = start.given(value => condition.call(value)) catch _ {}
+  _ = start.probability(value => condition.call(value)) catch _ {}
+  _ = start.expectation(value => score.call(value)) catch _ {}
   _ = start.probabilities()
 }

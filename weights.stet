@@ -107,6 +107,8 @@ pub fn converted<T: Outcome, U: Outcome, E>(
   entries: [Entry<T>],
   convert: fn(T) -> U fails E,
 ) -> List<Entry<U>> fails E {
+  claim succeeds == always_succeeds(entries, convert)
+  claim if fails problem { can_fail_with(entries, convert, problem) }
   claim if succeeds {
     result.size == entries.size and every at, entry in entries {
       result[at].outcome == convert(entry.outcome) and result[at].weight == entry.weight
@@ -120,7 +122,9 @@ pub fn converted<T: Outcome, U: Outcome, E>(
 
 // Adds up the weights of the outcomes that meet a condition.
 pub fn add_up<T: Outcome, E>(entries: [Entry<T>], condition: fn(T) -> Bool fails E) -> Nat fails E {
-  claim if succeeds { result.value() == weight_where(entries, condition) }
+  claim succeeds == always_succeeds(entries, condition)
+  claim if fails problem { can_fail_with(entries, condition, problem) }
+  claim if succeeds { result.value() == weight_giving(entries, condition, true) }
   claim if succeeds { result.value() <= total_weight(entries) }
 
   var sum = Nat.zero()
@@ -147,6 +151,32 @@ pub spec fn weight_of<T: Outcome>(entries: [Entry<T>], value: T) -> Int {
 
 pub spec fn weight_where<T: Outcome>(entries: [Entry<T>], condition: fn(T) -> Bool) -> Int {
   entries.sum(entry => if condition(entry.outcome) { entry.weight.value() } else { 0 })
+}
+
+// The weight of the outcomes for which a function, which may fail, returns `value`.
+pub spec fn weight_giving<T: Outcome, U: Outcome, E>(
+  entries: [Entry<T>],
+  call: fn(T) -> U fails E,
+  value: U,
+) -> Int {
+  weight_where(entries, source => call(source) returns value)
+}
+
+pub spec fn always_succeeds<T: Outcome, U, E>(
+  entries: [Entry<T>],
+  call: fn(T) -> U fails E,
+) -> Bool {
+  every entry in entries { call(entry.outcome) succeeds }
+}
+
+pub spec fn can_fail_with<T: Outcome, U, E>(
+  entries: [Entry<T>],
+  call: fn(T) -> U fails E,
+  problem: E,
+) -> Bool {
+  any entry in entries {
+    call(entry.outcome) fails cause and identical(cause, problem)
+  }
 }
 
 pub spec fn weighted_sum<T: Outcome>(entries: [Entry<T>], score: fn(T) -> Int) -> Int {

@@ -72,6 +72,8 @@ spec fn is_chain<T: Outcome + Key, U: Outcome>(
   start: Distribution<T>,
   next: Table<T, Distribution<U>>,
 ) -> Bool {
+  opaque
+
   (any common: Whole { divides_all(start, next, common.value) }) and every common: Whole {
     if divides_all(start, next, common.value) { is_chain_over(chained, start, next, common.value) }
   }

@@ -1,7 +1,7 @@
-import odds { Distribution, Fraction, add_ints }
+import odds { Distribution, Fraction, Overflow, add_ints }
 import sim
 import tasks
-import ./model { die }
+import ./model { Recipe, die, has_odds_of, lookup }
 
 // Returns what a user reads when a call fails.
 fn complaint<T, E: Shown>(call: fn() -> T fails E) -> Text {
@@ -33,5 +33,70 @@ test "a negative number of draws is the caller's mistake" {
   expect tasks.isolated(() => die(6).sum_of(count, 0, add_ints)) fails tasks.StopReport {
     reason: :panic,
     ..,
+  }
+}
+
+data Refused { face: Int }
+
+// Returns the face, unless it's the one that's barred.
+fn check(face: Int, barred: Int) -> Int {
+  if face == barred { fail Refused { face } }
+  face
+}
+
+test "a call fails exactly when its function fails on an outcome that can happen" (
+  recipe: Recipe,
+  barred: model.Face,
+) {
+  start = recipe.distribution()
+  wanted = if recipe.tickets().has(barred) {
+    "{Refused { face: barred }}"
+  } else {
+    "the call succeeded"
+  }
+
+  expect complaint(() => start.map(n => check(n, barred))) == wanted
+  expect complaint(() => start.chain(n => Distribution.certain(check(n, barred)))) == wanted
+  expect complaint(() => start.combine(start, (a, _) => check(a, barred))) == wanted
+  expect complaint(() => start.combine(start, (_, b) => check(b, barred))) == wanted
+  expect complaint(() => start.sum_of(2, 0, (sum, n) => sum + check(n, barred))) == wanted
+  expect complaint(() => start.given(n => check(n, barred) == n)) == wanted
+  expect complaint(() => start.probability(n => check(n, barred) > 0)) == wanted
+  expect complaint(() => start.expectation(n => check(n, barred))) == wanted
+}
+
+test "a condition's own failure isn't taken for an impossible condition" {
+  expect die(6).given(n => check(n, 6) > 6) fails Refused { face: 6 }
+}
+
+test "regrouping a chain doesn't change whether it fails" (
+  recipe: Recipe,
+  first: [Recipe; 6],
+  barred: model.Face,
+) {
+  start = recipe.distribution()
+  left = complaint(() => {
+    start
+      .chain(a => lookup(first, a).distribution())
+      .chain(b => Distribution.certain(check(b, barred)))
+  })
+
+  right = complaint(() => {
+    start.chain(
+      a => lookup(first, a).distribution().chain(b => Distribution.certain(check(b, barred)))
+    )
+  })
+
+  expect left == right
+}
+
+test "combining by add_ints is exact, or else reports an overflow" (a: [Int; 2], b: [Int; 2]) {
+  left = Distribution.uniform(a)
+  right = Distribution.uniform(b)
+  sums = a.flat_map(x => b.map(y => i128(x) + i128(y)))
+  if sums.all(sum => Int.of(sum) is not none) {
+    expect has_odds_of(left.combine(right, add_ints), sums.map(sum => Int(sum)))
+  } else {
+    expect left.combine(right, add_ints) fails Overflow {}
   }
 }
