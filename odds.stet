@@ -253,9 +253,9 @@ pub fn Distribution.given<T: Outcome, E>(self, condition: fn(T) -> Bool fails E)
       == weight_where(@entries, source => source == value and condition(source) returns true)
   }
 
-  if kept.is_empty() { fail Impossible {} }
+  // A user whose outcomes hold floats couldn't prove the precondition of `normalized` here.
   spec allowed = kept
-  narrowed = normalized(kept)
+  narrowed = Distribution.of_entries(kept) catch InvalidWeights(_) { fail Impossible {} }
   prove every entry in narrowed.entries { condition(entry.outcome) } by {
     weights.weight_means_listed(allowed, entry.outcome)
   }

@@ -70,7 +70,8 @@ fn main() {
 }
 
 fn show<T: Outcome>(odds: Distribution<T>) {
-  Console.print("{odds.probabilities().map(pair => pair.1)}")
+  same = odds.given(value => odds.probability(other => other == value) != Fraction(0))
+  Console.print("{same.probabilities().map(pair => pair.1)}")
 }
 STET
 
