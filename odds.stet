@@ -12,6 +12,7 @@ import ./divisors { exact_quotient, lcm }
 import ./fraction
 import ./outcome
 import ./proofs/mixtures
+import ./proofs/sums
 import ./weights {
   Tally, always_succeeds, can_fail_with, total_weight, weight_giving, weight_of, weight_where,
   weighted_sum,
@@ -212,8 +213,46 @@ pub fn Distribution.sum_of<T: Outcome, S: Outcome, E>(
   take zero: S,
   add: fn(S, T) -> S fails E,
 ) -> Distribution<S> fails E {
+  claim succeeds == every done in 0..count {
+    can_add(all_series(@entries, done, old zero, add), @entries, add)
+  }
+
+  claim if fails problem {
+    any done in 0..count {
+      adding_can_fail_with(all_series(@entries, done, old zero, add), @entries, add, problem)
+    }
+  }
+
+  claim if succeeds {
+    result.has_shares(all_series(@entries, count, old zero, add), @total.value().power(count))
+  }
+
+  spec start = zero
   var sum = Distribution.certain(zero)
-  for _ in 0..count { sum = sum.combine(self, add) }
+  for done in 0..count {
+    invariant sum.has_shares(all_series(@entries, done, start, add), @total.value().power(done))
+    invariant every earlier in 0..done {
+      can_add(all_series(@entries, earlier, start, add), @entries, add)
+    }
+
+    spec before = sum
+    proof sums.series_have_weight(@entries, done, start, add)
+    proof sums.same_outcomes(
+      before,
+      all_series(@entries, done, start, add),
+      @total.value().power(done),
+    )
+    sum = sum.combine(self, add)
+    proof sums.one_more_draw(
+      before,
+      all_series(@entries, done, start, add),
+      @total.value().power(done),
+      self,
+      add,
+      sum,
+    )
+  }
+
   sum
 }
 
@@ -421,4 +460,64 @@ pub spec fn paired_weight<T: Outcome, U: Outcome, V: Outcome, E>(
 
 pub spec fn listed_weight<T: Outcome>(pairs: [(T, Int)], value: T) -> Int {
   pairs.sum(pair => if pair.0 == value { pair.1 } else { 0 })
+}
+
+// Some draws in a row, as their sum and the product of their weights.
+pub spec data Series<S: Outcome> { sum: S, weight: Int }
+
+pub spec fn weight_of_sum<S: Outcome>(listed: [Series<S>], value: S) -> Int {
+  listed.sum(series => if series.sum == value { series.weight } else { 0 })
+}
+
+// Whether each outcome's probability is the weight of the series that add up to it, over `whole`.
+pub spec fn Distribution.has_shares(self, listed: [Series<T>], whole: Int) -> Bool {
+  every value: T { @has_chance(value, weight_of_sum(listed, value), whole) }
+}
+
+// Lists each way to make `count` draws in a row, and add them in turn to `zero`. It merges nothing,
+// and leaves out a series in which an addition fails.
+pub spec fn all_series<T: Outcome, S: Outcome, E>(
+  draws: [Entry<T>],
+  count: Int,
+  zero: S,
+  add: fn(S, T) -> S fails E,
+) -> [Series<S>] {
+  decreases count
+
+  if count <= 0 { return [Series { sum: zero, weight: 1 }] }
+  all_series(draws, count - 1, zero, add).flat_map(series => continued(series, draws, add))
+}
+
+// Lists each way to add one more draw to a series.
+pub spec fn continued<T: Outcome, S: Outcome, E>(
+  series: Series<S>,
+  draws: [Entry<T>],
+  add: fn(S, T) -> S fails E,
+) -> [Series<S>] {
+  draws.flat_map(draw => {
+    if add(series.sum, draw.outcome) returns sum {
+      [Series { sum, weight: series.weight * draw.weight.value() }]
+    } else {
+      []
+    }
+  })
+}
+
+pub spec fn can_add<T: Outcome, S: Outcome, E>(
+  listed: [Series<S>],
+  draws: [Entry<T>],
+  add: fn(S, T) -> S fails E,
+) -> Bool {
+  every series in listed, draw in draws { add(series.sum, draw.outcome) succeeds }
+}
+
+pub spec fn adding_can_fail_with<T: Outcome, S: Outcome, E>(
+  listed: [Series<S>],
+  draws: [Entry<T>],
+  add: fn(S, T) -> S fails E,
+  problem: E,
+) -> Bool {
+  any series in listed, draw in draws {
+    add(series.sum, draw.outcome) fails cause and identical(cause, problem)
+  }
 }

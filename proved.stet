@@ -59,6 +59,15 @@ pub fn any_combination<T: Outcome + Key, U: Outcome + Key, V: Outcome>(
   left.combine(right, (a, b) => join.call((a, b)))
 }
 
+pub fn any_sum<T: Outcome + Key, S: Outcome + Key>(
+  draw: Distribution<T>,
+  count: Size,
+  zero: S,
+  add: Table<(S, T), S>,
+) -> Distribution<S> {
+  draw.sum_of(count, zero, (sum, value) => add.call((sum, value)))
+}
+
 pub fn any_condition<T: Outcome + Key>(
   start: Distribution<T>,
   condition: Table<T, Bool>,
