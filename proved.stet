@@ -2,11 +2,12 @@
 // each call a lookup in an arbitrary table, which can act as any function does on finitely many
 // outcomes. It has no "pub module" line, so the package's users can't import it.
 
-part proofs/laws
+part proofs/laws, proofs/overflow
 
 import big { Integer, Nat }
 import ./divisors
-import ./odds { Distribution, Entry, Fraction, Outcome }
+import ./fraction { fits_int }
+import ./odds { Distribution, Entry, Fraction, Outcome, add_ints }
 import ./outcome { is_partially_ordered, is_totally_ordered, obey_order_laws }
 import ./proofs/equality
 import ./proofs/expectations { scaled_mean }
@@ -89,6 +90,20 @@ pub fn any_probability<T: Outcome + Key>(
 
 pub fn any_expectation<T: Outcome + Key>(start: Distribution<T>, score: Table<T, Int>) -> Fraction {
   start.expectation(value => score.call(value))
+}
+
+// An overflow is never missed, and a sum whose every total fits is never refused.
+
+pub fn add_two_draws(left: Distribution<Int>, right: Distribution<Int>) -> Distribution<Int> {
+  claim succeeds == every a in left.entries, b in right.entries { fits_int(a.outcome + b.outcome) }
+
+  left.combine(right, add_ints)
+}
+
+pub fn add_many_draws(draw: Distribution<Int>, count: Size, zero: Int) -> Distribution<Int> {
+  claim succeeds == every entry in draw.entries { fits_int(zero + count * entry.outcome) }
+
+  checked_sum(draw, count, zero, add_ints)
 }
 
 // Each of the package's own orderings works as `<` does, if those of its parts do.

@@ -55,3 +55,21 @@ test "a sum that overflows is reported, and one that just fits isn't" {
   expect Distribution.certain(Int.min_value())
     .combine(Distribution.certain(-1), add_ints) fails Overflow {}
 }
+
+test "a sum overflows exactly when some series of draws does" (
+  faces: [Int; 2],
+  count: DrawCount,
+  zero: Int,
+) {
+  var tickets: List<i128> = [zero]
+  for _ in 0..count {
+    tickets = tickets.flat_map(sum => faces.map(face => sum + face))
+  }
+
+  draw = Distribution.uniform(faces)
+  if tickets.all(sum => Int.of(sum) is not none) {
+    expect has_odds_of(draw.sum_of(count, zero, add_ints), tickets.map(sum => Int(sum)))
+  } else {
+    expect draw.sum_of(count, zero, add_ints) fails Overflow {}
+  }
+}
