@@ -2,7 +2,7 @@
 // equally likely tickets, in which an outcome's weight is the number of tickets that name it.
 
 import big { Nat }
-import odds { Distribution }
+import odds { Distribution, Outcome }
 
 // There are few outcomes and small weights, so that outcomes repeat and weights share factors.
 pub type Face = Int where -2 <= it <= 3
@@ -35,6 +35,22 @@ pub fn has_odds_of(distribution: Distribution<Int>, tickets: [Int]) -> Bool {
   expected = runs.map(((value, count)) => (value, Nat.from_u64(u64(count / common))))
   distribution.entries.map(entry => (entry.outcome, entry.weight)) == expected
     and distribution.total == Nat.from_u64(u64(tickets.size / common))
+}
+
+// The same for any type of outcome. It only uses `==`, so it says nothing of their order.
+pub fn has_counts_of<T: Outcome>(distribution: Distribution<T>, tickets: [T]) -> Bool {
+  var distinct = List<T>(), common = 0
+  for ticket in tickets { distinct.push_unique(ticket) }
+  for value in distinct {
+    common = common.gcd(tickets.count(ticket => ticket == value))
+  }
+
+  listed = distribution.entries.map(entry => (entry.outcome, entry.weight))
+  listed.size == distinct.size
+    and distribution.total == Nat.from_u64(u64(tickets.size / common))
+    and distinct.all(value => {
+      listed.has((value, Nat.from_u64(u64(tickets.count(ticket => ticket == value) / common))))
+    })
 }
 
 // A function from faces to anything, as a table, so that tests can generate it.
