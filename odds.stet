@@ -231,9 +231,6 @@ pub fn Distribution.sum_of<T: Outcome, S: Outcome, E>(
   var sum = Distribution.certain(zero)
   for done in 0..count {
     invariant sum.has_shares(all_series(@entries, done, start, add), @total.value().power(done))
-    invariant every earlier in 0..done {
-      can_add(all_series(@entries, earlier, start, add), @entries, add)
-    }
 
     spec before = sum
     proof sums.series_have_weight(@entries, done, start, add)

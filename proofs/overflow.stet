@@ -64,8 +64,6 @@ proof fn extremes_decide_overflow<N: Outcome, E>(
         odds.can_add(odds.all_series(draws, done, zero, add), draws, add)
       } by {
         sums_are_between(draws, done, zero, add, worth, worth(least.outcome), worth(most.outcome))
-        prove fits_int(worth(zero) + (done + 1) * worth(least.outcome)),
-          fits_int(worth(zero) + (done + 1) * worth(most.outcome))
       }
     }
   }

@@ -34,13 +34,11 @@ pub proof fn same_outcomes<S: Outcome>(sum: Distribution<S>, listed: [Series<S>]
     any series in listed { series.sum == entry.outcome }
   } by {
     weights.weight_means_listed(sum.entries, entry.outcome)
-    share_means_listed(listed, entry.outcome)
   }
 
   prove every series in listed {
     any entry in sum.entries { series.sum == entry.outcome }
   } by {
-    weights.weight_means_listed(sum.entries, series.sum)
     share_means_listed(listed, series.sum)
   }
 }
