@@ -1,5 +1,6 @@
 #!/bin/sh
-# Adds the package to a new project, as its users do.
+# Adds the package to a new project, and proves and runs a program with awkward outcome types. Run it
+# from the project's top. It takes about two minutes with an empty cache.
 #
 # A user's release proves the package's preconditions again, for their own types and functions,
 # along with every step in the functions that those rest on. So a step that only holds for ordinary
@@ -13,12 +14,6 @@ stet new "$work/user" tool empty
 cd "$work/user"
 stet add "$package" games/odds
 rm -f src/*.tests
-
-# The README's example prints what its comments say.
-awk '/^```stet/ { on = 1; next } /^```/ { exit } on' "$package/README.md" > src/main.stet
-sed -n 's|.*Console.print.*  // ||p' src/main.stet > "$work/expected"
-test -s "$work/expected"
-stet run src/main.stet | diff "$work/expected" -
 
 cat > src/main.stet <<'STET'
 import games/odds { Distribution, Fraction, Outcome, add_ints }

@@ -1,0 +1,17 @@
+#!/bin/sh
+# Adds the package to a new project, and checks that the README's example prints what its comments
+# say.
+set -eu
+
+package=$PWD
+work=$(mktemp -d)
+trap 'rm -rf "$work"' EXIT
+stet new "$work/user" tool empty
+cd "$work/user"
+stet add "$package" games/odds
+rm -f src/*.tests
+
+awk '/^```stet/ { on = 1; next } /^```/ { exit } on' "$package/README.md" > src/main.stet
+sed -n 's|.*Console.print.*  // ||p' src/main.stet > "$work/expected"
+test -s "$work/expected"
+stet run src/main.stet | diff "$work/expected" -
