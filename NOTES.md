@@ -10,11 +10,14 @@
 4. Weights and fractions are in lowest terms.
 5. Chaining from or into a certain outcome adds nothing, and regrouping a chain changes nothing.
 6. An impossible condition or an overflow is reported to me, and a possible condition is never refused.
+7. If my function fails on an outcome that can happen, I get its failure.
+8. If my ordering works as `<` does, no call panics on its account. The package's own orderings all do.
 
 ## Other rules
 - An outcome that's listed more than once gets the sum of its weights. One whose weight is zero is left out, and the user's functions never see it.
 - A negative weight is refused even if the same outcome's other weights would cover it. The failure has the position of the first one, counting from 0.
 - A sum is added from left to right, starting from `zero`, so the addition needn't be associative or commutative. The sum of no draws is `zero` for certain.
+- If a function would fail on several outcomes, the call passes on one of those failures. Regrouping a chain may change which.
 - A negative number of draws, or a denominator that isn't positive, is the caller's mistake, and panics.
 - Outcomes are equal if `==` says so. The ordering never makes two unequal outcomes merge.
 - None comes before every value, and tuples and lists are ordered as words are in a dictionary.

@@ -51,18 +51,34 @@ pub Allele is Outcome {
 }
 ```
 
-It has to work as `<` does. If it ties two unequal outcomes of a distribution, such as two cards of one rank, the call panics. If it goes in a circle, as "beats" does in rock, paper, scissors, that may go unnoticed. The probability of any condition is still exact, but an outcome may be listed twice, and `==` may miss that two distributions have the same odds.
+It has to work as `<` does, and is then called *valid*. If it ties two unequal outcomes of a distribution, such as two cards of one rank, the call panics. If it goes in a circle, as "beats" does in rock, paper, scissors, that may go unnoticed. The probability of any condition is still exact, but an outcome may be listed twice, and `==` may miss that two distributions have the same odds.
 
 ## Speed
 `combine`, and each draw of `sum_of`, visits every pair of outcomes. Summing 100 dice takes about 10 ms, and 1,000 dice, whose total weight has 779 digits, about 1.5 s. `chain` holds all of its branches in memory at once.
 
 ## What's proved
-- Every distribution's probabilities total exactly one, each listed outcome can happen, and the weights are in lowest terms. So is every fraction.
-- `certain`, `uniform`, `weighted`, `of_entries`, `map`, `chain`, `combine` and `given` give each outcome its exact probability. `probability`, `probabilities` and `expectation` give the exact fraction.
-- Weights and conditions are refused in just the cases above. `add_ints` and `to_ints` give the exact answer if it fits, and fail if it doesn't.
+- Every distribution's probabilities total exactly one, each listed outcome can happen, and the weights are in lowest terms. So is every fraction, and two fractions compare equal exactly when their values are the same.
+- `certain`, `uniform`, `weighted`, `of_entries`, `map`, `chain`, `combine`, `sum_of` and `given` give each outcome its exact probability. `probability`, `probabilities` and `expectation` give the exact fraction.
+- Weights and conditions are refused in just the cases above, and with the right failure. A negative weight's position is that of the first one.
+- If your function fails on an outcome that can happen, so does the call, with one of that function's failures. Apart from an impossible condition, the call fails in no other case.
+- `add_ints` and `to_ints` give the exact answer if it fits, and fail if it doesn't. So `combine` and `sum_of` with `add_ints` fail exactly when a total that can happen doesn't fit in an Int.
 - If the ordering is valid, two distributions compare equal exactly when their odds are the same.
-- If the orderings are valid, chaining from or into a certain outcome adds nothing, and regrouping a chain changes nothing (proved.stet).
+- If the orderings are valid, chaining from or into a certain outcome adds nothing, and the two ways to group a chain give the same distribution whenever both succeed.
+- If the orderings are valid, each call in the table ends, and doesn't panic.
+- The orderings of the integers, Bool, Char and Text are valid. So are those of optionals, pairs, triples, lists and distributions, if those of their parts are. The ordering of fractions is valid for any three whose comparisons don't run out of memory.
 
-These are about calls that return, with functions that have no effects and can't fail. They're proved for an arbitrary outcome type, with each function given as an arbitrary table. The orderings of Int, Bool, Text and pairs of Ints are proved valid.
+The claims about one call are on its function, and the rest are in proved.stet.
 
-That each outcome comes before the next is checked on every call. The rest is only tested: the loop in `sum_of`, functions that can fail, the other orderings, and printing. Most of the tests compare the package with a model that counts equally likely tickets.
+### Where the proofs stop
+- They're for an arbitrary outcome type, with each of your functions given as an arbitrary table of results and failures. That leaves out a function that has effects, and a function or an ordering that panics or never returns.
+- They take equal outcomes to be identical. That leaves out a type that holds a float, a Set or a Map, or has its own `equals`.
+- They don't rule out running out of memory, or out of stack where `big` multiplies or divides, and they rely on the claims of `big` and std. A negative number of draws panics before the call begins.
+- Nothing proves that your own ordering is valid. That each outcome comes before the next is checked on every call.
+
+### What's only tested
+- Printing, and the text of each failure.
+- Which way the orderings go, such as that none comes first.
+- That regrouping a chain doesn't change whether it fails.
+- Outcomes that hold a float or a Set or have their own `equals`, and a function that has an effect. slow/awkward_outcomes.sh runs one small program with those, and checks that its author could release it. The gate doesn't run that script, so run it after changing a proof.
+
+Most of the tests compare the package with a model that counts equally likely tickets, for Ints and for other types of outcome.

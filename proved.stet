@@ -1,6 +1,7 @@
 // Code that takes a function is only proved for the functions that it's given. So this file gives
 // each call a lookup in an arbitrary table, which can act as any function does on finitely many
-// outcomes. It has no "pub module" line, so the package's users can't import it.
+// outcomes, and can fail on any of them. It has no "pub module" line, so the package's users can't
+// import it.
 
 part proofs/laws, proofs/overflow
 
@@ -25,6 +26,7 @@ pub data Failure { code: Int }
 
 fn Table.at<K: Key + Owned, V: Owned + Copy>(self, key: K) -> V { @rows.get(key) else @otherwise }
 
+// This is what the package is given. `at` is only for saying what a call that succeeds returns.
 fn Table.call<K: Key + Owned, V: Owned + Copy>(self, key: K) -> V fails Failure {
   if @failures.get(key) is some(failure) { fail failure }
   @at(key)
