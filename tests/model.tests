@@ -54,7 +54,7 @@ pub fn has_counts_of<T: Outcome>(distribution: Distribution<T>, tickets: [T]) ->
 }
 
 // A function from faces to anything, as a table, so that tests can generate it.
-pub fn lookup<T: Copy>(table: [T; 6], face: Int) -> T { table[face + 2] }
+pub fn lookup<T: Copy>(table: [T], face: Int) -> T { table[face + 2] }
 
 // Returns a ticket for each way to draw from one bag and then from the bag that it chooses. Each
 // second bag is repeated until they're all the same size.

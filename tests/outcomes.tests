@@ -1,6 +1,5 @@
 // Tests of outcomes other than Ints.
 
-import arrays
 import big { Integer }
 import odds { Distribution, Fraction, Outcome }
 import runtime
@@ -11,7 +10,7 @@ import ./model { Face, Recipe, Weight, chained_tickets, die, has_counts_of, look
 data Game { start: Recipe, next: [Recipe; 6] }
 
 // Plays a game in which each face stands for a value, and compares each call with the tickets.
-fn expect_exact_odds<T: Outcome>(game: Game, values: [T; 6]) {
+fn expect_exact_odds<T: Outcome>(game: Game, values: [T]) {
   tickets = game.start.tickets().map(face => lookup(values, face))
   mapped = game.start.distribution().map(face => lookup(values, face))
   expect has_counts_of(mapped, tickets)
@@ -50,15 +49,15 @@ test "optionals are exact" (game: Game, values: [(Bool?, Face)?; 6]) {
 test "texts are exact" (game: Game, values: [Text; 6]) { expect_exact_odds(game, values) }
 
 test "big integers are exact" (game: Game, faces: [Face; 6]) {
-  expect_exact_odds(game, arrays.map(faces, face => Integer.from_int(face).shl(100)))
+  expect_exact_odds(game, faces.map(face => Integer.from_int(face).shl(100)))
 }
 
 test "fractions are exact" (game: Game, parts: [(Face, Weight); 6]) {
-  expect_exact_odds(game, arrays.map(parts, ((above, below)) => Fraction(above, below + 1)))
+  expect_exact_odds(game, parts.map(((above, below)) => Fraction(above, below + 1)))
 }
 
 test "distributions are exact as outcomes" (game: Game, coins: [Coin; 6]) {
-  expect_exact_odds(game, arrays.map(coins, coin => coin.distribution()))
+  expect_exact_odds(game, coins.map(coin => coin.distribution()))
 }
 
 test "a pool of dice is the same as sorting every roll" (recipe: Recipe) {
