@@ -53,6 +53,17 @@ test "a probability is the share of the tickets" (recipe: Recipe, limit: model.F
   expect recipe.distribution().probability(n => n <= limit) == share
 }
 
+fn expect_tie_reported<T: Outcome>(outcomes: [T]) {
+  sim.allow_panics(1)
+  expect tasks.isolated(() => Distribution.uniform(outcomes)) fails tasks.StopReport {
+    reason: :panic,
+    ..,
+  }
+
+  stop = runtime.last_stop() else panic("the call was stopped")
+  expect stop.message == "is_before has to put one of any two unequal outcomes first"
+}
+
 // This ordering is wrong, since it ties cards of one rank.
 data Card { rank: Int, suit: Char }
 
@@ -61,13 +72,42 @@ Card is Outcome {
 }
 
 test "an ordering that ties unequal outcomes is reported" {
-  sim.allow_panics(1)
-  sevens = [Card { rank: 7, suit: 'H' }, Card { rank: 7, suit: 'S' }]
-  expect tasks.isolated(() => Distribution.uniform(sevens)) fails tasks.StopReport {
-    reason: :panic,
-    ..,
-  }
+  expect_tie_reported([Card { rank: 7, suit: 'H' }, Card { rank: 7, suit: 'S' }])
+}
 
-  stop = try runtime.last_stop()
-  expect stop.message == "is_before has to put one of any two unequal outcomes first"
+// This one ties too, by putting each of two tiles before the other.
+data Tile { points: Int, letter: Char }
+
+Tile is Outcome {
+  fn is_before(self, other: Self) -> Bool { @points <= other.points }
+}
+
+test "an ordering that ties by <= is reported" {
+  (a, e) = (Tile { points: 1, letter: 'A' }, Tile { points: 1, letter: 'E' })
+  expect_tie_reported([a, e, a])
+}
+
+// So does this common slip in comparing two fields.
+data Score { home: Int, away: Int }
+
+Score is Outcome {
+  fn is_before(self, other: Self) -> Bool { @home < other.home or @away < other.away }
+}
+
+test "an ordering that goes by either of two fields is reported" {
+  (win, loss) = (Score { home: 1, away: 0 }, Score { home: 0, away: 1 })
+  expect_tie_reported([win, loss])
+}
+
+// This ordering only differs from `<` on equal values, which does no harm.
+data Level { number: Int }
+
+Level is Outcome {
+  fn is_before(self, other: Self) -> Bool { @number <= other.number }
+}
+
+test "an ordering by <= that ties no unequal outcomes is exact" (recipe: Recipe) {
+  levels = recipe.tickets().map(number => Level { number })
+  expect model.has_counts_of(Distribution.uniform(levels), levels)
+  expect Distribution.uniform(levels) == Distribution.uniform(levels.reversed())
 }
