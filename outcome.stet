@@ -123,12 +123,17 @@ pub spec fn obey_order_laws<T: Outcome>(a: T, b: T, c: T) -> Bool {
     and (not (a.is_before(b) and b.is_before(c)) or a.is_before(c))
 }
 
-// The same as `is_totally_ordered`, except that unequal values may tie.
+// Whether `a` comes first and the two don't tie. They tie if neither is before the other, as with
+// `<` on a card's rank, or if both are, as with `<=`.
+pub spec fn is_strictly_before<T: Outcome>(a: T, b: T) -> Bool {
+  a.is_before(b) and not b.is_before(a)
+}
+
+// Whether a value that's strictly before a second is strictly before all that the second is. This
+// asks less than `is_totally_ordered`, since values may tie.
 pub spec fn is_partially_ordered<T: Outcome>() -> Bool {
-  (every a: T { not a.is_before(a) }) and every a: T {
-    every b: T {
-      every c: T { not (a.is_before(b) and b.is_before(c)) or a.is_before(c) }
-    }
+  every a: T, b: T, c: T {
+    not (is_strictly_before(a, b) and is_strictly_before(b, c)) or is_strictly_before(a, c)
   }
 }
 

@@ -193,11 +193,26 @@ pub proof fn equal_ratios_are_equal(a: Fraction, b: Fraction) {
   a.denominator.equals_by_value(b.denominator)
 }
 
-// The laws ask less of an ordering. It may tie, since a call that merges tied outcomes panics.
+// The laws ask less of an ordering. It may tie, as `<` or `<=` on a card's rank does, since a call
+// that merges tied outcomes panics.
 
 pub proof fn laws_cover_total_orders<T: Outcome>() {
   require is_totally_ordered<T>()
   claim is_partially_ordered<T>()
+}
+
+// Each outcome is listed once, with all of its weight, and no two of them tie.
+pub proof fn outcomes_are_listed_once<T: Outcome>(odds: Distribution<T>) {
+  require is_partially_ordered<T>()
+  claim every entry in odds.entries {
+    weight_of(odds.entries, entry.outcome) == entry.weight.value()
+  }
+
+  claim every a in odds.entries, b in odds.entries {
+    a.outcome == b.outcome or a.outcome.is_before(b.outcome) != b.outcome.is_before(a.outcome)
+  }
+
+  equality.outcomes_are_distinct(odds.entries)
 }
 
 pub fn compare_equal<T: Outcome>(a: Distribution<T>, b: Distribution<T>) -> Bool {

@@ -4,7 +4,7 @@ part proofs/weights
 
 import big { Nat }
 import ./divisors { divides, exact_quotient, gcd, gcd_of }
-import ./outcome { Outcome }
+import ./outcome { Outcome, is_strictly_before }
 
 pub data Entry<T: Outcome> { outcome: T, weight: Nat }
 
@@ -183,10 +183,11 @@ pub spec fn weighted_sum<T: Outcome>(entries: [Entry<T>], score: fn(T) -> Int) -
   entries.sum(entry => entry.weight.value() * score(entry.outcome))
 }
 
-// Whether every entry has some weight, and comes before the next.
+// Whether every entry has some weight, and comes before the next without a tie.
 pub spec fn is_merged<T: Outcome>(entries: [Entry<T>]) -> Bool {
-  (every entry in entries { entry.weight.value() > 0 })
-    and every at in 1..entries.size { entries[at - 1].outcome.is_before(entries[at].outcome) }
+  (every entry in entries { entry.weight.value() > 0 }) and every at in 1..entries.size {
+    is_strictly_before(entries[at - 1].outcome, entries[at].outcome)
+  }
 }
 
 // The greatest common divisor of the weights.

@@ -1,7 +1,7 @@
 // The proof that a distribution has only one form, so that those with the same odds compare equal.
 
 import ../odds { Distribution, Entry, Outcome }
-import ../outcome { is_partially_ordered }
+import ../outcome { is_partially_ordered, is_strictly_before }
 import ../weights { common_factor, is_merged, weight_of }
 
 pub proof fn same_odds_are_equal<T: Outcome>(a: Distribution<T>, b: Distribution<T>) {
@@ -22,7 +22,7 @@ pub proof fn same_odds_are_equal<T: Outcome>(a: Distribution<T>, b: Distribution
 pub proof fn outcomes_are_distinct<T: Outcome>(entries: [Entry<T>]) {
   require is_partially_ordered<T>(), is_merged(entries)
   claim every j in 0..entries.size {
-    every i in 0..j { entries[i].outcome.is_before(entries[j].outcome) }
+    every i in 0..j { is_strictly_before(entries[i].outcome, entries[j].outcome) }
   }
 
   claim every entry in entries { weight_of(entries, entry.outcome) == entry.weight.value() }
