@@ -20,4 +20,5 @@
 - If a function would fail on several outcomes, the call passes on one of those failures. Regrouping a chain may change which.
 - A negative number of draws, or a denominator that isn't positive, is the caller's mistake, and panics.
 - Outcomes are equal if `==` says so. The ordering never makes two unequal outcomes merge.
+- Two unequal outcomes tie if neither is before the other, or if both are. An ordering that works as `<=` does is accepted for as long as it ties none.
 - None comes before every value, and tuples and lists are ordered as words are in a dictionary.

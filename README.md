@@ -51,7 +51,7 @@ pub Allele is Outcome {
 }
 ```
 
-It has to work as `<` does, and is then called *valid*. If it ties two unequal outcomes of a distribution, such as two cards of one rank, the call panics. If it goes in a circle, as "beats" does in rock, paper, scissors, that may go unnoticed. The probability of any condition is still exact, but an outcome may be listed twice, and `==` may miss that two distributions have the same odds.
+It has to work as `<` does, and is then called *valid*. If it ties two unequal outcomes of a distribution, as `<` or `<=` on a card's rank does, the call panics. If it goes in a circle, as "beats" does in rock, paper, scissors, that may go unnoticed. The probability of any condition is still exact, but an outcome may be listed twice, and `==` may miss that two distributions have the same odds.
 
 ## Speed
 `combine`, and each draw of `sum_of`, visits every pair of outcomes. Summing 100 dice takes about 10 ms, and 1,000 dice, whose total weight has 779 digits, about 1.5 s. `chain` holds all of its branches in memory at once.
@@ -62,7 +62,7 @@ It has to work as `<` does, and is then called *valid*. If it ties two unequal o
 - Weights and conditions are refused in just the cases above, and with the right failure. A negative weight's position is that of the first one.
 - If your function fails on an outcome that can happen, so does the call, with one of that function's failures. Apart from an impossible condition, the call fails in no other case.
 - `add_ints` and `to_ints` give the exact answer if it fits, and fail if it doesn't. So `combine` and `sum_of` with `add_ints` fail exactly when a total that can happen doesn't fit in an Int.
-- If the ordering is valid, two distributions compare equal exactly when their odds are the same.
+- If the ordering is valid, or is wrong only in having ties, each outcome is listed once, and two distributions compare equal exactly when their odds are the same.
 - If the orderings are valid, chaining from or into a certain outcome adds nothing, and the two ways to group a chain give the same distribution whenever both succeed.
 - If the orderings are valid, each call in the table ends, and doesn't panic.
 - The orderings of the integers, Bool, Char and Text are valid. So are those of optionals, pairs, triples, lists and distributions, if those of their parts are. The ordering of fractions is valid for any three whose comparisons don't run out of memory.
@@ -73,7 +73,7 @@ The claims about one call are on its function, and the rest are in proved.stet.
 - They're for an arbitrary outcome type, with each of your functions given as an arbitrary table of results and failures. That leaves out a function that has effects, and a function or an ordering that panics or never returns.
 - They take equal outcomes to be identical. That leaves out a type that holds a float, a Set or a Map, or has its own `equals`.
 - They don't rule out running out of memory, or out of stack where `big` multiplies or divides, and they rely on the claims of `big` and std. A negative number of draws panics before the call begins.
-- Nothing proves that your own ordering is valid. That each outcome comes before the next is checked on every call.
+- Nothing proves that your own ordering is valid. That each outcome comes before the next, without a tie, is checked on every call.
 
 ### What's only tested
 - Printing, and the text of each failure.

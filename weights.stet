@@ -64,7 +64,7 @@ pub fn merged<T: Outcome>(take entries: List<Entry<T>>) -> List<Entry<T>> {
       }
 
       // Merging outcomes that tie would change the odds, and keeping both would break `==`.
-      if not last.outcome.is_before(entry.outcome) {
+      if not last.outcome.is_before(entry.outcome) or entry.outcome.is_before(last.outcome) {
         panic("is_before has to put one of any two unequal outcomes first")
       }
     }
