@@ -1,0 +1,58 @@
+// Checks that keeping lowest terms doesn't take far longer than it has to. Each case is timed
+// against other work of the same size, so the machine's speed doesn't matter.
+
+import big { Nat }
+import odds { Distribution }
+
+// How many times as long as its yardstick a case may take.
+const allowance = 5
+
+data TooSlow { name: Text, taken: Duration, yardstick: Duration }
+
+fn time_of<T, E>(work: fn() -> T fails E) -> Duration {
+  start = Clock.monotonic()
+  _ = work()
+  Clock.monotonic() - start
+}
+
+// Other programs can slow a run down, so this takes the best of a few.
+fn expect_to_keep_up<A, B, E>(name: Str, work: fn() -> A fails E, yardstick: fn() -> B fails E) {
+  var taken = time_of(work), needed = time_of(yardstick)
+  for _ in 0..4 {
+    if taken <= needed * allowance { break }
+    taken = min(taken, time_of(work))
+    needed = min(needed, time_of(yardstick))
+  }
+
+  Console.print("{name}: {taken} against {needed}")
+  if taken > needed * allowance { fail TooSlow { name, taken, yardstick: needed } }
+}
+
+const days = 1500
+
+fn weather() -> Distribution<Bool> {
+  after_sun = Distribution.weighted([(true, 97), (false, 3)])
+  after_rain = Distribution.weighted([(true, 10), (false, 91)])
+  var is_sunny = Distribution.certain(true)
+  for _ in 0..days {
+    is_sunny = is_sunny.chain(was_sunny => if was_sunny { after_sun } else { after_rain })
+  }
+
+  is_sunny
+}
+
+// The same chain over the denominator 100 * 101, with big's own gcd.
+fn weather_by_hand() -> (Nat, Nat) {
+  var sun = Nat.from_u64(1), rain = Nat.zero()
+  for _ in 0..days {
+    more_sun = sun.mul(Nat.from_u64(97 * 101)).add(rain.mul(Nat.from_u64(10 * 100)))
+    more_rain = sun.mul(Nat.from_u64(3 * 101)).add(rain.mul(Nat.from_u64(91 * 100)))
+    common = more_sun.gcd(more_rain)
+    sun = more_sun.div_rem(common)?.quotient else panic("a weight is positive")
+    rain = more_rain.div_rem(common)?.quotient else panic("a weight is positive")
+  }
+
+  (sun, rain)
+}
+
+fn main() { expect_to_keep_up("a long chain", weather, weather_by_hand) }
