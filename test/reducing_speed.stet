@@ -2,7 +2,8 @@
 // against other work of the same size, so the machine's speed doesn't matter.
 
 import big { Nat }
-import odds { Distribution }
+import odds { Distribution, Entry, Fraction }
+import random
 
 // How many times as long as its yardstick a case may take.
 const allowance = 5
@@ -55,4 +56,21 @@ fn weather_by_hand() -> (Nat, Nat) {
   (sun, rain)
 }
 
-fn main() { expect_to_keep_up("a long chain", weather, weather_by_hand) }
+// Each way to reduce two large numbers keeps up with big's gcd, whatever factor they share.
+fn reduce_pairs(edit rng: random.Rng) {
+  for shared_bytes in [1, 100, 4000] {
+    common = Nat.from_bytes(rng.bytes(shared_bytes)).add(Nat.from_u64(1))
+    a = Nat.from_bytes(rng.bytes(rng.between(16_000, 20_000))).mul(common)
+    b = Nat.from_bytes(rng.bytes(rng.between(16_000, 20_000))).mul(common)
+    expect_to_keep_up("a fraction", () => Fraction.of_big(a.to_integer(), b), () => a.gcd(b))
+
+    entries = [Entry { outcome: 0, weight: a }, Entry { outcome: 1, weight: b }].list()
+    expect_to_keep_up("two weights", () => Distribution.of_entries(entries), () => a.gcd(b))
+  }
+}
+
+fn main() {
+  var rng = random.new(1)
+  reduce_pairs(edit rng)
+  expect_to_keep_up("a long chain", weather, weather_by_hand)
+}
