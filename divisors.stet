@@ -2,8 +2,8 @@
 
 import big { Nat }
 
-// Nat has a gcd of its own, which is faster on thousands of digits, but it claims nothing about its
-// result, and comparing two distributions depends on that being the greatest.
+// Nat has a gcd of its own, but it claims nothing about its result, and comparing two distributions
+// depends on that being the greatest.
 pub fn gcd(a: Nat, b: Nat) -> Nat {
   claim result.value() == gcd_of(a.value(), b.value())
   claim terminates
@@ -13,11 +13,69 @@ pub fn gcd(a: Nat, b: Nat) -> Nat {
     invariant gcd_of(dividend.value(), divisor.value()) == gcd_of(a.value(), b.value())
     decreases divisor.value()
 
-    dividend = divisor
-    divisor = division.remainder
+    (dividend, divisor) = skip_ahead(divisor, division.remainder)
   }
 
   dividend
+}
+
+// Takes many of Euclid's steps at once, as Lehmer did, by working them out from the leading bits.
+// That's only a guess, but any steps that can be undone keep the gcd.
+fn skip_ahead(take large: Nat, take small: Nat) -> (Nat, Nat) {
+  proved require small.value() <= large.value()
+  claim gcd_of(result.0.value(), result.1.value()) == gcd_of(old large.value(), old small.value())
+  claim result.1.value() <= old small.value()
+
+  if small.to_u64() is not none { return (large, small) }
+  shift = max(large.bit_length() - leading_bit_count, 0)
+  proof big.power_of_two_is_monotonic(large.bit_length(), shift + leading_bit_count)
+  steps = euclid_steps(leading_bits(large, shift), leading_bits(small, shift))
+  (x, y) = (large.to_integer(), small.to_integer())
+  first = x.mul_int(steps.a).add(y.mul_int(steps.b))
+  second = x.mul_int(steps.c).add(y.mul_int(steps.d))
+
+  // A bad guess mustn't undo the progress so far.
+  if second.magnitude.compare(y.magnitude) > 0 { return (x.magnitude, y.magnitude) }
+  proof reversible_steps_keep_gcd(steps, x.value(), y.value())
+  (first.magnitude, second.magnitude)
+}
+
+const leading_bit_count = 126
+
+fn leading_bits(n: Nat, shift: Size) -> i128 {
+  proved require n.value() < big.power(2, shift + leading_bit_count)
+  claim result >= 0
+
+  proof big.exponents_add(2, shift, leading_bit_count)
+  proof big.exponents_add(2, 63, 63)
+  proof big.power_of_two_is_shift(63)
+  proof quotient_bound(n.value(), big.power(2, shift), big.power(2, leading_bit_count))
+  n.shr(shift).to_integer().to_i128() else never
+}
+
+// Some steps that turn (x, y) into (a * x + b * y, c * x + d * y).
+data Steps { a: Int, b: Int, c: Int, d: Int }
+
+spec fn Steps.are_reversible(self) -> Bool { @a * @d - @b * @c == 1 or @a * @d - @b * @c == -1 }
+
+// Follows Euclid's algorithm for as long as its steps fit in Ints.
+fn euclid_steps(large: i128, small: i128) -> Steps {
+  proved require large >= 0
+  claim result.are_reversible()
+
+  var x = large, y = small, steps = Steps { a: 1, b: 0, c: 0, d: 1 }
+  while y > 0 {
+    invariant x >= 0 and steps.are_reversible()
+    decreases y
+
+    quotient = Int.of(x / y) else break
+    c = Int.of(i128(steps.a) - i128(quotient) * i128(steps.c)) else break
+    d = Int.of(i128(steps.b) - i128(quotient) * i128(steps.d)) else break
+    steps = Steps { a: steps.c, b: steps.d, c, d }
+    (x, y) = (y, x % y)
+  }
+
+  steps
 }
 
 // Returns the least common multiple of two positive numbers.
@@ -64,4 +122,54 @@ pub proof fn gcd_scales(a: Int, b: Int, factor: Int) {
   claim gcd_of(a * factor, b * factor) == gcd_of(a, b) * factor
 
   if b > 0 { gcd_scales(b, a % b, factor) }
+}
+
+pub proof fn common_divisor_divides_gcd(a: Int, b: Int, divisor: Int) {
+  require a >= 0, b >= 0, divides(divisor, a), divides(divisor, b)
+  claim divides(divisor, gcd_of(a, b))
+
+  gcd_scales(a / divisor, b / divisor, divisor)
+  division_is_unique(gcd_of(a, b), divisor, gcd_of(a / divisor, b / divisor), 0)
+}
+
+pub proof fn divides_combination(divisor: Int, x: Int, p: Int, y: Int, q: Int) {
+  require divides(divisor, x), divides(divisor, y)
+  claim divides(divisor, x * p + y * q)
+
+  spec quotient = x / divisor * p + y / divisor * q
+  multiply_both_sides(x, x / divisor * divisor, p)
+  multiply_both_sides(y, y / divisor * divisor, q)
+  prove x * p + y * q == quotient * divisor
+}
+
+spec fn size_of(n: Int) -> Int {
+  if n < 0 { -n } else { n }
+}
+
+// Steps never lose a common divisor.
+proof fn steps_keep_divisors(x: Int, y: Int, a: Int, b: Int, c: Int, d: Int) {
+  require x != 0 or y != 0
+
+  spec common = gcd_of(size_of(x), size_of(y))
+  claim divides(common, gcd_of(size_of(x * a + y * b), size_of(x * c + y * d)))
+
+  gcd_divides_both(size_of(x), size_of(y))
+  divides_combination(common, x, a, y, b)
+  divides_combination(common, x, c, y, d)
+  common_divisor_divides_gcd(size_of(x * a + y * b), size_of(x * c + y * d), common)
+}
+
+// Nor can they add one if other steps undo them.
+proof fn reversible_steps_keep_gcd(steps: Steps, x: Int, y: Int) {
+  require steps.are_reversible(), x >= 0, y > 0
+
+  spec first = x * steps.a + y * steps.b
+  spec second = x * steps.c + y * steps.d
+  claim gcd_of(size_of(first), size_of(second)) == gcd_of(x, y)
+
+  spec sign = steps.a * steps.d - steps.b * steps.c
+  prove first * steps.d + second * -steps.b == sign * x
+  prove first * -steps.c + second * steps.a == sign * y
+  steps_keep_divisors(x, y, steps.a, steps.b, steps.c, steps.d)
+  steps_keep_divisors(first, second, steps.d, -steps.b, -steps.c, steps.a)
 }
