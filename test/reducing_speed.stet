@@ -2,7 +2,7 @@
 // against other work of the same size, so the machine's speed doesn't matter.
 
 import big { Nat }
-import odds { Distribution, Entry, Fraction }
+import odds { Distribution, Entry, Fraction, add_ints }
 import random
 
 // How many times as long as its yardstick a case may take.
@@ -69,8 +69,16 @@ fn reduce_pairs(edit rng: random.Rng) {
   }
 }
 
+// The number of heads in many flips of a coin that shows heads with this chance.
+fn count_heads(percent: Int) -> Distribution<Int> {
+  Distribution.weighted([(0, 100 - percent), (1, percent)]).sum_of(2000, 0, add_ints)
+}
+
 fn main() {
   var rng = random.new(1)
   reduce_pairs(edit rng)
   expect_to_keep_up("a long chain", weather, weather_by_hand)
+
+  // Both sums have a total of 100^2000, but the second starts with a weight of 1.
+  expect_to_keep_up("a biased coin", () => count_heads(63), () => count_heads(99))
 }
