@@ -74,9 +74,33 @@ fn count_heads(percent: Int) -> Distribution<Int> {
   Distribution.weighted([(0, 100 - percent), (1, percent)]).sum_of(2000, 0, add_ints)
 }
 
+// Neighboring weights can share a huge factor though the whole list shares none. Wherever that
+// factor runs out, reducing them takes about one gcd and a few passes over their digits.
+fn reduce_lists(edit rng: random.Rng) {
+  count = 3000
+  for valley in [count - 1, count / 2, rng.between(count / 2, count - 1)] {
+    base = rng.between(1 << 15, 1 << 16)
+    (falling, rising) = (Nat.from_u64(u64(base)), Nat.from_u64(u64(base + 1)))
+    entries = List.filled_by(count, at => {
+      distance = (at - valley).abs()
+      Entry { outcome: at, weight: falling.pow(distance).mul(rising.pow(valley - distance)) }
+    })
+
+    expect_to_keep_up(
+      "many weights",
+      () => Distribution.of_entries(entries),
+      () => {
+        common = entries[0].weight.gcd(entries[valley].weight)
+        entries.map(entry => entry.weight.mul(rising).add(common).div_rem(falling))
+      },
+    )
+  }
+}
+
 fn main() {
   var rng = random.new(1)
   reduce_pairs(edit rng)
+  reduce_lists(edit rng)
   expect_to_keep_up("a long chain", weather, weather_by_hand)
 
   // Both sums have a total of 100^2000, but the second starts with a weight of 1.
