@@ -81,16 +81,8 @@ pub fn in_lowest_terms<T: Outcome>(take entries: List<Entry<T>>) -> List<Entry<T
   claim common_factor(result) == 1
   claim is_scaled_up(old entries, result, common_factor(old entries))
 
-  var common = Nat.zero()
-  for at, entry in entries {
-    invariant common.value() == common_factor(entries[..at])
-
-    common = gcd(entry.weight, common)
-    if common.to_u64() == 1 {
-      proof common_factor_stays_one(entries, at + 1)
-      return entries
-    }
-  }
+  common = find_common_factor(entries)
+  if common.to_u64() == 1 { return entries }
 
   proof common_factor_divides_all(entries)
   reduced = entries.map(entry => Entry {
@@ -100,6 +92,61 @@ pub fn in_lowest_terms<T: Outcome>(take entries: List<Entry<T>>) -> List<Entry<T
 
   proof common_factors_are_in_proportion(entries, 1, reduced, common.value())
   reduced
+}
+
+fn find_common_factor<T: Outcome>(entries: [Entry<T>]) -> Nat {
+  proved require total_weight(entries) > 0
+  claim result.value() == common_factor(entries)
+
+  proof common_factor_divides_all(entries)
+  spec factor = common_factor(entries)
+  var common = Nat.zero()
+  for at, entry in entries {
+    invariant divides(factor, common.value())
+    invariant every done in entries[..at] { is_multiple(done.weight.value(), common.value()) }
+
+    proof narrowing_keeps_divisors(entries[..at], common.value(), entry.weight.value(), factor)
+    common = gcd(entry.weight, common)
+
+    // Neighbors often share a huge factor that the whole list doesn't, as 2^n, 2^(n-1) * 3 and so
+    // on do. Taking it out bit by bit would cost a long division for each weight.
+    if at == 1 and common.to_u64() != 1 {
+      mixed = scrambled_sum(entries)
+      proof narrowing_keeps_divisors(entries[..2], common.value(), mixed.value(), factor)
+      common = gcd(mixed, common)
+    }
+
+    if common.to_u64() == 1 { return common }
+  }
+
+  proof common_divisor_divides_factor(entries, common.value())
+  common
+}
+
+// Adds up arbitrary multiples of the weights. The sum has their common factor, and seldom shares
+// much more with any of them.
+fn scrambled_sum<T: Outcome>(entries: [Entry<T>]) -> Nat {
+  proved require total_weight(entries) > 0
+  claim divides(common_factor(entries), result.value())
+
+  proof common_factor_divides_all(entries)
+  var sum = Nat.zero(), noise: u64 = 0
+  for entry in entries {
+    invariant divides(common_factor(entries), sum.value())
+
+    noise = (noise +% 1) *% 0x9e37_79b9_7f4a_7c15
+    multiplier = Nat.from_u64(noise >> 32)
+    proof divisors.divides_combination(
+      common_factor(entries),
+      sum.value(),
+      1,
+      entry.weight.value(),
+      multiplier.value(),
+    )
+    sum = sum.add(entry.weight.mul(multiplier))
+  }
+
+  sum
 }
 
 // Replaces each entry's outcome, and keeps its weight.

@@ -2,11 +2,43 @@
 
 part of weights
 
-proof fn common_factor_stays_one<T: Outcome>(entries: [Entry<T>], size: Int) {
-  require 0 <= size <= entries.size, common_factor(entries[..size]) == 1
-  claim common_factor(entries) == 1
+// The same as `divides`, except that zero is a multiple of zero.
+spec fn is_multiple(n: Int, of: Int) -> Bool { n == 0 or divides(of, n) }
 
-  if size < entries.size { common_factor_stays_one(entries[..entries.size - 1], size) }
+// Taking a gcd with one more multiple of `factor` keeps that factor, and still divides the weights.
+proof fn narrowing_keeps_divisors<T: Outcome>(
+  done: [Entry<T>],
+  common: Int,
+  next: Int,
+  factor: Int,
+) {
+  require common >= 0, next >= 0, divides(factor, common), divides(factor, next)
+  require every entry in done { is_multiple(entry.weight.value(), common) }
+
+  spec narrowed = gcd_of(next, common)
+  claim divides(factor, narrowed), is_multiple(next, narrowed)
+  claim every entry in done { is_multiple(entry.weight.value(), narrowed) }
+
+  divisors.common_divisor_divides_gcd(next, common, factor)
+  if next > 0 or common > 0 { divisors.gcd_divides_both(next, common) }
+  prove every entry in done { is_multiple(entry.weight.value(), narrowed) } by {
+    if common > 0 {
+      divisors.divides_combination(narrowed, common, entry.weight.value() / common, 0, 0)
+    }
+  }
+}
+
+proof fn common_divisor_divides_factor<T: Outcome>(entries: [Entry<T>], common: Int) {
+  require every entry in entries { is_multiple(entry.weight.value(), common) }
+  claim is_multiple(common_factor(entries), common)
+
+  if entries.last() is some(last) {
+    others = entries[..entries.size - 1]
+    common_divisor_divides_factor(others, common)
+    if common > 0 {
+      divisors.common_divisor_divides_gcd(last.weight.value(), common_factor(others), common)
+    }
+  }
 }
 
 proof fn common_factor_divides_all<T: Outcome>(entries: [Entry<T>]) {
