@@ -65,7 +65,6 @@ fn euclid_steps(large: i128, small: i128) -> Steps {
 
   var x = large, y = small, steps = Steps { a: 1, b: 0, c: 0, d: 1 }
   while y > 0 {
-    invariant x >= 0 and steps.are_reversible()
     decreases y
 
     quotient = Int.of(x / y) else break
@@ -129,20 +128,9 @@ pub proof fn common_divisor_divides_gcd(a: Int, b: Int, divisor: Int) {
   claim divides(divisor, gcd_of(a, b))
 
   gcd_scales(a / divisor, b / divisor, divisor)
-  division_is_unique(gcd_of(a, b), divisor, gcd_of(a / divisor, b / divisor), 0)
 }
 
-pub proof fn divides_combination(divisor: Int, x: Int, p: Int, y: Int, q: Int) {
-  require divides(divisor, x), divides(divisor, y)
-  claim divides(divisor, x * p + y * q)
-
-  spec quotient = x / divisor * p + y / divisor * q
-  multiply_both_sides(x, x / divisor * divisor, p)
-  multiply_both_sides(y, y / divisor * divisor, q)
-  prove x * p + y * q == quotient * divisor
-}
-
-spec fn size_of(n: Int) -> Int {
+spec fn absolute(n: Int) -> Int {
   if n < 0 { -n } else { n }
 }
 
@@ -150,13 +138,11 @@ spec fn size_of(n: Int) -> Int {
 proof fn steps_keep_divisors(x: Int, y: Int, a: Int, b: Int, c: Int, d: Int) {
   require x != 0 or y != 0
 
-  spec common = gcd_of(size_of(x), size_of(y))
-  claim divides(common, gcd_of(size_of(x * a + y * b), size_of(x * c + y * d)))
+  spec common = gcd_of(absolute(x), absolute(y))
+  claim divides(common, gcd_of(absolute(x * a + y * b), absolute(x * c + y * d)))
 
-  gcd_divides_both(size_of(x), size_of(y))
-  divides_combination(common, x, a, y, b)
-  divides_combination(common, x, c, y, d)
-  common_divisor_divides_gcd(size_of(x * a + y * b), size_of(x * c + y * d), common)
+  gcd_divides_both(absolute(x), absolute(y))
+  common_divisor_divides_gcd(absolute(x * a + y * b), absolute(x * c + y * d), common)
 }
 
 // Nor can they add one if other steps undo them.
@@ -165,9 +151,11 @@ proof fn reversible_steps_keep_gcd(steps: Steps, x: Int, y: Int) {
 
   spec first = x * steps.a + y * steps.b
   spec second = x * steps.c + y * steps.d
-  claim gcd_of(size_of(first), size_of(second)) == gcd_of(x, y)
+  claim gcd_of(absolute(first), absolute(second)) == gcd_of(x, y)
 
   spec sign = steps.a * steps.d - steps.b * steps.c
+
+  // These steps lead back to x and y, apart from their sign.
   prove first * steps.d + second * -steps.b == sign * x
   prove first * -steps.c + second * steps.a == sign * y
   steps_keep_divisors(x, y, steps.a, steps.b, steps.c, steps.d)

@@ -230,6 +230,7 @@ pub fn Distribution.sum_of<T: Outcome, S: Outcome, E>(
   spec start = zero
   var sum = Distribution.certain(zero)
   for done in 0..count {
+    // The sum so far has the odds of listing every series of the draws so far.
     invariant sum.has_shares(all_series(@entries, done, start, add), @total.value().power(done))
 
     spec before = sum

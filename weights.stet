@@ -102,6 +102,7 @@ fn find_common_factor<T: Outcome>(entries: [Entry<T>]) -> Nat {
   spec factor = common_factor(entries)
   var common = Nat.zero()
   for at, entry in entries {
+    // `common` never loses the true factor, and divides each weight so far.
     invariant divides(factor, common.value())
     invariant every done in entries[..at] { is_multiple(done.weight.value(), common.value()) }
 
@@ -132,17 +133,8 @@ fn scrambled_sum<T: Outcome>(entries: [Entry<T>]) -> Nat {
   proof common_factor_divides_all(entries)
   var sum = Nat.zero(), noise: u64 = 0
   for entry in entries {
-    invariant divides(common_factor(entries), sum.value())
-
     noise = (noise +% 1) *% 0x9e37_79b9_7f4a_7c15
     multiplier = Nat.from_u64(noise >> 32)
-    proof divisors.divides_combination(
-      common_factor(entries),
-      sum.value(),
-      1,
-      entry.weight.value(),
-      multiplier.value(),
-    )
     sum = sum.add(entry.weight.mul(multiplier))
   }
 

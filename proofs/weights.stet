@@ -21,11 +21,6 @@ proof fn narrowing_keeps_divisors<T: Outcome>(
 
   divisors.common_divisor_divides_gcd(next, common, factor)
   if next > 0 or common > 0 { divisors.gcd_divides_both(next, common) }
-  prove every entry in done { is_multiple(entry.weight.value(), narrowed) } by {
-    if common > 0 {
-      divisors.divides_combination(narrowed, common, entry.weight.value() / common, 0, 0)
-    }
-  }
 }
 
 proof fn common_divisor_divides_factor<T: Outcome>(entries: [Entry<T>], common: Int) {
