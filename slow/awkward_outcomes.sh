@@ -25,11 +25,19 @@ Length is Outcome {
   fn is_before(self, other: Self) -> Bool { @meters < other.meters }
 }
 
-// Equal values of these two needn't be identical.
+// Equal values of these three needn't be identical.
 data Faces { seen: Set<Int> }
 
 Faces is Outcome {
   fn is_before(self, other: Self) -> Bool { @seen.keys().sorted() < other.seen.keys().sorted() }
+}
+
+data Bag { counts: Map<Text, Bool> }
+
+fn Bag.pairs(self) -> List<(Text, Bool)> { @counts.map((name, is_in) => (name, is_in)).sorted() }
+
+Bag is Outcome {
+  fn is_before(self, other: Self) -> Bool { @pairs() < other.pairs() }
 }
 
 type Hand { cards: List<Int> }
@@ -53,6 +61,7 @@ fn main() {
   coin = Distribution.uniform([1, 2])
   show(coin.combine(coin, (a, b) => Length { meters: F64(a + b) / 2.0 }))
   show(coin.combine(coin, (a, b) => Faces { seen: Set.of([a, b]) }))
+  show(coin.chain(a => coin.map(b => Bag { counts: Map.of([a, b], n => ("{n}", true)) })))
   show(coin.sum_of(2, Hand { cards: [] }, (hand, n) => Hand { cards: hand.cards + [n] }))
   show(coin.chain(a => coin.map(b => Card { rank: a + b, suit: 'H' })))
   show(coin.sum_of(2, 0, add_ints).map(n => Fraction(n, 4)))
@@ -71,5 +80,5 @@ fn show<T: Outcome>(odds: Distribution<T>) {
 STET
 
 stet prove --thorough
-yes '[1/4, 1/2, 1/4]' | head -n 6 > "$work/expected"
+yes '[1/4, 1/2, 1/4]' | head -n 7 > "$work/expected"
 stet run src/main.stet | diff "$work/expected" -
