@@ -79,6 +79,6 @@ fn show<T: Outcome>(odds: Distribution<T>) {
 }
 STET
 
-stet prove --thorough
+stet release
 yes '[1/4, 1/2, 1/4]' | head -n 7 > "$work/expected"
-stet run src/main.stet | diff "$work/expected" -
+out/main | diff "$work/expected" -
