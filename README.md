@@ -79,6 +79,6 @@ The claims about one call are on its function, and the rest are in proved.stet.
 - Printing, and the text of each failure.
 - Which way the orderings go, such as that none comes first.
 - That regrouping a chain doesn't change whether it fails.
-- Outcomes that hold a float or a Set or have their own `equals`, and a function that has an effect. slow/awkward_outcomes.sh runs one small program with those, and checks that its author could release it. The gate doesn't run that script, so run it after changing a proof.
+- Outcomes that hold a float, a Set or a Map or have their own `equals`, and a function that has an effect. test/awkward_outcomes.sh runs one small program with those, and checks that its author could release it.
 
 Most of the tests compare the package with a model that counts equally likely tickets, for Ints and for other types of outcome.

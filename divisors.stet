@@ -50,7 +50,7 @@ fn leading_bits(n: Nat, shift: Size) -> i128 {
   proof big.exponents_add(2, 63, 63)
   proof big.power_of_two_is_shift(63)
   proof quotient_bound(n.value(), big.power(2, shift), big.power(2, leading_bit_count))
-  n.shr(shift).to_integer().to_i128() else never
+  n.shr(shift).to_integer().to_i128() else panic("the leading bits fit in an i128")
 }
 
 // Some steps that turn (x, y) into (a * x + b * y, c * x + d * y).
@@ -78,7 +78,7 @@ fn euclid_steps(large: i128, small: i128) -> Steps {
 }
 
 // Returns the least common multiple of two positive numbers.
-pub fn lcm(a: Nat, b: Nat) -> Nat {
+internal fn lcm(a: Nat, b: Nat) -> Nat {
   proved require a.value() > 0, b.value() > 0
   claim result.value() > 0, divides(a.value(), result.value()), divides(b.value(), result.value())
 
@@ -88,12 +88,13 @@ pub fn lcm(a: Nat, b: Nat) -> Nat {
 }
 
 // Divides a number by one of its divisors, so that nothing is rounded.
-pub fn exact_quotient(dividend: Nat, divisor: Nat) -> Nat {
+internal fn exact_quotient(dividend: Nat, divisor: Nat) -> Nat {
   proved require divides(divisor.value(), dividend.value())
   claim result.value() * divisor.value() == dividend.value()
   claim result.value() == dividend.value() / divisor.value()
+  claim never panics except ["deep recursion"]
 
-  division = dividend.div_rem(divisor) else never
+  division = dividend.div_rem(divisor) else panic("a divisor is positive")
   division.quotient
 }
 

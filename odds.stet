@@ -290,7 +290,6 @@ pub fn Distribution.given<T: Outcome, E>(self, condition: fn(T) -> Bool fails E)
       == weight_where(@entries, source => source == value and condition(source) returns true)
   }
 
-  // A user whose outcomes hold floats couldn't prove the precondition of `normalized` here.
   spec allowed = kept
   narrowed = Distribution.of_entries(kept) catch InvalidWeights(_) { fail Impossible {} }
   prove every entry in narrowed.entries { condition(entry.outcome) } by {
@@ -351,6 +350,7 @@ fn normalized<T: Outcome>(take entries: List<Entry<T>>) -> Distribution<T> {
   reduced = weights.in_lowest_terms(distinct)
   proof weights.scaling_keeps_odds(unreduced, reduced, weights.common_factor(unreduced))
   total = weights.add_up(reduced, _ => true)
+  if total.is_zero() { panic("some weight is positive") }
   Distribution { entries: reduced, total }
 }
 

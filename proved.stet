@@ -280,8 +280,7 @@ pub fn regroup_chain<T: Outcome + Key, U: Outcome + Key, V: Outcome>(
   (left, right)
 }
 
-// Merging never panics if the ordering works as `<` does. Keep this proof out of `merged`, whose
-// steps a user's release has to prove again for each of their types.
+// Merging never panics if the ordering works as `<` does.
 pub fn merging_is_safe<T: Outcome>(take entries: List<Entry<T>>) -> List<Entry<T>> {
   proved require is_totally_ordered<T>()
   claim never panics

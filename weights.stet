@@ -76,7 +76,7 @@ pub fn merged<T: Outcome>(take entries: List<Entry<T>>) -> List<Entry<T>> {
 }
 
 // Divides the weights by their greatest common divisor.
-pub fn in_lowest_terms<T: Outcome>(take entries: List<Entry<T>>) -> List<Entry<T>> {
+internal fn in_lowest_terms<T: Outcome>(take entries: List<Entry<T>>) -> List<Entry<T>> {
   proved require total_weight(entries) > 0
   claim common_factor(result) == 1
   claim is_scaled_up(old entries, result, common_factor(old entries))

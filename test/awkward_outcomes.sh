@@ -1,10 +1,6 @@
 #!/bin/sh
-# Adds the package to a new project, and proves and runs a program with awkward outcome types. Run it
-# from the project's top. It takes about two minutes with an empty cache.
-#
-# A user's release proves the package's preconditions again, for their own types and functions,
-# along with every step in the functions that those rest on. So a step that only holds for ordinary
-# outcomes would stop their release, while all of the proofs here still passed.
+# Adds the package to a new project, and releases and runs a program with the kinds of outcome and
+# function that the package's own proofs leave out.
 set -eu
 
 package=$PWD
