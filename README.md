@@ -39,7 +39,7 @@ If a function that you pass fails, the call fails in the same way. So `add_ints`
 A `Fraction` has a `numerator` and a `denominator` of any size, from the `big` library. It has `==` and `compare`, `Fraction(7, 2)` makes one, and `to_ints()` gives both parts or fails with `Overflow`.
 
 ## Your own outcomes
-Integers, Bool, Char, Text, fractions and distributions are outcomes already, and so are optionals, pairs, triples and lists of outcomes. Give any other type an ordering:
+The built-in integers, `big`'s Integer, Bool, Char, Text, fractions and distributions are outcomes already, and so are optionals, pairs, triples and lists of outcomes. Give any other type an ordering:
 
 ```stet
 import games/odds { Outcome }
@@ -51,10 +51,21 @@ pub Allele is Outcome {
 }
 ```
 
-It has to work as `<` does, and is then called *valid*. If it ties two unequal outcomes of a distribution, as `<` or `<=` on a card's rank does, the call panics. If it goes in a circle, as "beats" does in rock, paper, scissors, that may go unnoticed. The probability of any condition is still exact, but an outcome may be listed twice, and `==` may miss that two distributions have the same odds.
+A type that you didn't declare, such as F64, `Nat`, a Set, an array or a longer tuple, has to go in a record of your own first.
+
+The ordering has to work as `<` does, and is then called *valid*. Only neighboring outcomes are checked, so some mistakes are reported and others aren't:
+- If it leaves out a part, as `<` or `<=` on a card's rank does, a call that meets two unequal outcomes that tie panics. A NaN ties with every number.
+- If it goes in a circle, as "beats" does in rock, paper, scissors, that may go unnoticed.
+- So may an ordering that tells equal outcomes apart, as comparing a Set's `keys()` does unless you sort them.
+
+When a mistake goes unnoticed, the probability of any condition is still exact. But an outcome may be listed twice, with a part of its chance each time, and `==` may miss that two distributions have the same odds.
+
+A distribution of optionals can't be printed, but its `probabilities()` can.
 
 ## Speed
-`combine`, and each draw of `sum_of`, visits every pair of outcomes. Summing 100 dice takes about 10 ms, and 1,000 dice, whose total weight has 779 digits, about 1.5 s. `chain` holds all of its branches in memory at once.
+`combine`, and each draw of `sum_of`, visits every pair of outcomes. Summing 100 dice takes about 10 ms, and 1,000 dice, whose total weight has 779 digits, about 1.5 s. Weights grow with each draw, so twice as many draws, or a chain that's twice as long, can take eight times as long. 2,000 flips of a 63% coin take about 2.5 s.
+
+`chain` holds all of its branches in memory at once. 4,000 branches of 4,000 outcomes take 750 MB, where `combine` takes under 15 MB, so use that if the draws are independent.
 
 ## What's proved
 - Every distribution's probabilities total exactly one, each listed outcome can happen, and the weights are in lowest terms. So is every fraction, and two fractions compare equal exactly when their values are the same.
@@ -62,7 +73,7 @@ It has to work as `<` does, and is then called *valid*. If it ties two unequal o
 - Weights and conditions are refused in just the cases above, and with the right failure. A negative weight's position is that of the first one.
 - If your function fails on an outcome that can happen, so does the call, with one of that function's failures. Apart from an impossible condition, the call fails in no other case.
 - `add_ints` and `to_ints` give the exact answer if it fits, and fail if it doesn't. So `combine` and `sum_of` with `add_ints` fail exactly when a total that can happen doesn't fit in an Int.
-- If the ordering is valid, or is wrong only in having ties, each outcome is listed once, and two distributions compare equal exactly when their odds are the same.
+- If the ordering is valid, or only leaves out a part, as one by a card's rank does, each outcome is listed once, and two distributions compare equal exactly when their odds are the same.
 - If the orderings are valid, chaining from or into a certain outcome adds nothing, and the two ways to group a chain give the same distribution whenever both succeed.
 - If the orderings are valid, each call in the table ends, and doesn't panic.
 - The orderings of the integers, Bool, Char and Text are valid. So are those of optionals, pairs, triples, lists and distributions, if those of their parts are. The ordering of fractions is valid for any three whose comparisons don't run out of memory.
@@ -77,6 +88,7 @@ The claims about one call are on its function, and the rest are in proved.stet.
 
 ### What's only tested
 - Printing, and the text of each failure.
+- Speed. test/reducing_speed.stet times how long lowest terms take.
 - Which way the orderings go, such as that none comes first.
 - That regrouping a chain doesn't change whether it fails.
 - Outcomes that hold a float, a Set or a Map or have their own `equals`, and a function that has an effect. test/awkward_outcomes.sh runs one small program with those, and checks that its author could release it.

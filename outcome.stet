@@ -6,8 +6,8 @@ import ./fraction { Fraction }
 
 // A type with an ordering. Distributions keep their outcomes in this order.
 pub trait Outcome: Equal + Copy + Owned {
-  // This has to work as `<` does: of two unequal values, exactly one is before the other, and if a
-  // is before b and b is before c, then a is before c.
+  // This has to work as `<` does: of two equal values, neither is before the other, and of two
+  // unequal ones, exactly one is. If a is before b and b is before c, then a is before c.
   is_before(self, other: Self) -> Bool uses nothing
 }
 
