@@ -1,0 +1,32 @@
+pub fn move_of(weights: [(Int, u64)], score: Int = 0) -> Move {
+  Move {
+    weights: Map.of(weights, ((target, weight)) => (target, Nat.from_u64(weight))),
+    score: Integer.from_int(score),
+  }
+}
+
+test "passing through a state shares out its weight, and adds its share of the score" {
+  // Half of the time this goes on to 2 or 3, and gains 5/3 more.
+  var move = move_of([(1, 1), (2, 1)], -2)
+  move.pass_through(1, move_of([(2, 1), (3, 2)], 5))
+  expect move == move_of([(2, 4), (3, 2)], -1)
+}
+
+test "a move that grew is brought back to lowest terms" {
+  var move = move_of([(1, 1), (2, 1)], -2)
+  move.pass_through(1, move_of([(2, 3)], -6))
+  expect move == move_of([(2, 1)], -2)
+}
+
+test "a move that doesn't stop at a state is left alone" {
+  var move = move_of([(2, 4), (3, 6)], 2)
+  move.pass_through(1, move_of([(2, 1)], 5))
+  expect move == move_of([(2, 4), (3, 6)], 2)
+}
+
+test "leaving a state gains its score on each try" {
+  // A score of 1 for each try, with one chance in four of getting out, makes 4 in all.
+  var move = move_of([(0, 3), (1, 1)], 4)
+  move.leave(0)
+  expect move == move_of([(1, 1)], 4)
+}
