@@ -11,6 +11,7 @@ import big { Integer, Nat }
 import ./divisors { exact_quotient, lcm }
 import ./fraction
 import ./outcome
+import ./play
 import ./proofs/mixtures
 import ./proofs/sums
 import ./weights {
@@ -64,6 +65,23 @@ pub data Impossible {}
 
 Impossible is Shown {
   fn text(self) -> Text { "no possible outcome meets the condition" }
+}
+
+// More distinct unfinished states can be reached than the limit.
+pub data TooManyStates { limit: Int }
+
+TooManyStates is Shown {
+  fn text(self) -> Text { "more than {@limit} unfinished states can be reached" }
+}
+
+// Play never ends with this chance. `state` is the first, in the ordering, that can be reached and
+// from which no finished state can be.
+pub data MayNeverEnd<T: Outcome> { chance: Fraction, state: T }
+
+MayNeverEnd<T: Outcome + Shown> is Shown {
+  fn text(self) -> Text {
+    "with chance {@chance} play never ends, as from the state {@state}"
+  }
 }
 
 pub fn Distribution.certain(take value: T) -> Distribution<T> {
@@ -338,6 +356,20 @@ pub fn Distribution.probabilities(self) -> List<(T, Fraction)> {
   }
 
   @entries.map(entry => (entry.outcome, Fraction.of_big(entry.weight.to_integer(), @total)))
+}
+
+// Starts from a state that's drawn from this distribution, and takes steps until a state is
+// finished. Returns the odds of that state. `limit` is how many distinct unfinished states play may
+// be able to reach.
+pub fn Distribution.endings<T: Outcome, E>(
+  self,
+  is_finished: fn(T) -> Bool fails E,
+  step: fn(T) -> Distribution<T> fails E,
+  limit: Int,
+) -> Distribution<T> fails E | TooManyStates | MayNeverEnd<T> {
+  require limit >= 0
+
+  play.to_end(self, is_finished, step, limit)
 }
 
 // Brings entries to the one form that their odds have.

@@ -16,6 +16,10 @@ test "each failure says what went wrong" {
   expect complaint(() => Distribution.certain(1).given(n => n > 6))
     == "no possible outcome meets the condition"
   expect complaint(() => add_ints(Int.max_value(), 1)) == "the number doesn't fit in an Int"
+  expect complaint(() => die(6).endings(n => n == 6, _ => die(6), 4))
+    == "more than 4 unfinished states can be reached"
+  expect complaint(() => die(3).endings(n => n == 1, n => Distribution.certain(n), 2))
+    == "with chance 2/3 play never ends, as from the state 2"
 }
 
 test "a denominator that isn't positive is the caller's mistake" {
@@ -31,6 +35,15 @@ test "a negative number of draws is the caller's mistake" {
   sim.allow_panics(1)
   count = each(-1, Int.min_value())
   expect tasks.isolated(() => die(6).sum_of(count, 0, add_ints)) fails tasks.StopReport {
+    reason: :panic,
+    ..,
+  }
+}
+
+test "a negative limit on states is the caller's mistake" {
+  sim.allow_panics(1)
+  limit = each(-1, Int.min_value())
+  expect tasks.isolated(() => die(6).endings(_ => true, die, limit)) fails tasks.StopReport {
     reason: :panic,
     ..,
   }

@@ -1,0 +1,125 @@
+// Tests of playing a rule to its end, on games whose answers are known.
+
+import odds { Distribution, Fraction, MayNeverEnd, Outcome, TooManyStates, add_ints }
+import ./model { die }
+
+data Refused { state: Int }
+
+fn refuse<T>(state: Int) -> T fails Refused { fail Refused { state } }
+
+test "rerolling until a 3 or more is the same as being told that it's 3 or more" {
+  endings = die(6).endings(roll => roll >= 3, _ => die(6), 2)
+  expect "{endings}" == "\{3: 1/4, 4: 1/4, 5: 1/4, 6: 1/4}"
+  expect endings == die(6).given(roll => roll >= 3)
+}
+
+test "play that starts finished takes no step" {
+  five = Distribution.certain(5)
+  expect five.endings(roll => roll >= 3, refuse, 0) == five
+}
+
+type Craps = first_roll | point(Int) | won | lost
+
+fn Craps.rank(self) -> Int {
+  match self {
+    :first_roll => 0
+    :point(total) => total
+    :won => 13
+    :lost => 14
+  }
+}
+
+Craps is Outcome {
+  fn is_before(self, other: Self) -> Bool { @rank() < other.rank() }
+}
+
+fn is_settled(state: Craps) -> Bool { state is :won | :lost }
+
+fn shoot(state: Craps) -> Distribution<Craps> {
+  die(6).sum_of(2, 0, add_ints).map(total => after_roll(state, total))
+}
+
+fn after_roll(state: Craps, total: Int) -> Craps {
+  if state is :point(point) {
+    return if total == point { :won } else if total == 7 { :lost } else { state }
+  }
+
+  match total {
+    7 | 11 => :won
+    2 | 3 | 12 => :lost
+    else => :point(total)
+  }
+}
+
+test "craps is won 244 times in 495" {
+  start = Distribution<Craps>.certain(:first_roll)
+  expect "{start.endings(is_settled, shoot, 7)}" == "\{won: 244/495, lost: 251/495}"
+  expect start.endings(is_settled, shoot, 6) fails TooManyStates { limit: 6 }
+}
+
+// A genotype is its number of `a` alleles, and a pair has the lower one first.
+type Pair = (Int, Int)
+
+fn is_fixed(pair: Pair) -> Bool { pair == (0, 0) or pair == (2, 2) }
+
+fn gamete(genotype: Int) -> Distribution<Int> {
+  Distribution.weighted([(0, 2 - genotype), (1, genotype)])
+}
+
+fn breed(pair: Pair) -> Distribution<Pair> {
+  child = gamete(pair.0).combine(gamete(pair.1), add_ints)
+  child.combine(child, (a, b) => (min(a, b), max(a, b)))
+}
+
+test "inbreeding fixes an allele by how common it is" {
+  start = Distribution.certain((0, 1))
+  expect start.endings(is_fixed, breed, 4) == Distribution.weighted([((0, 0), 3), ((2, 2), 1)])
+}
+
+fn trap(state: Int) -> Distribution<Int> {
+  match state {
+    0 => Distribution.uniform([0, 1, 2, 3])
+    3 => Distribution.certain(4)
+    else => Distribution.certain(3)
+  }
+}
+
+fn broken_trap(state: Int) -> Distribution<Int> {
+  if state == 4 { refuse(state) } else { trap(state) }
+}
+
+fn avoided_trap(state: Int) -> Distribution<Int> {
+  if state == 0 { Distribution.weighted([(0, 1), (1, 1), (2, 0)]) } else { broken_trap(state) }
+}
+
+test "a trap is reported with its chance and its first state" {
+  expect Distribution.certain(0).endings(n => n == 1, trap, 4) fails MayNeverEnd {
+    chance,
+    state: 2,
+  } and chance == Fraction(2, 3)
+}
+
+test "a trap is only reported if nothing else went wrong" {
+  start = Distribution.certain(0)
+  expect start.endings(n => n == 1, trap, 3) fails TooManyStates { limit: 3 }
+  expect start.endings(n => n == 1, broken_trap, 4) fails Refused { state: 4 }
+  expect start.endings(n => n == 1 or n == 4 and refuse(n), trap, 4) fails Refused { state: 4 }
+}
+
+test "a trap that has no chance isn't there" {
+  expect Distribution.certain(0).endings(n => n == 1, avoided_trap, 4) == Distribution.certain(1)
+}
+
+fn has_stopped(total: Int) -> Bool { total % 6 != 0 }
+
+fn explode(total: Int) -> Distribution<Int> { die(6).map(roll => total + roll) }
+
+test "an exploding die has too many states" {
+  expect Distribution.certain(0).endings(has_stopped, explode, 1000) fails TooManyStates {
+    limit: 1000,
+  }
+}
+
+test "any Int from zero up is a limit" {
+  expect die(2).endings(n => n == 2, _ => die(2), Int.max_value()) == Distribution.certain(2)
+}
