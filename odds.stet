@@ -369,7 +369,21 @@ pub fn Distribution.endings<T: Outcome, E>(
 ) -> Distribution<T> fails E | TooManyStates | MayNeverEnd<T> {
   require limit >= 0
 
-  play.to_end(self, is_finished, step, limit)
+  play.to_end(self, is_finished, step, _ => 0, limit).endings
+}
+
+// Plays as `endings` does, and returns the mean total of a score. Each step adds the score of the
+// state that it leaves, so a score of 1 gives the mean length of a game.
+pub fn Distribution.mean_total<T: Outcome, E>(
+  self,
+  is_finished: fn(T) -> Bool fails E,
+  step: fn(T) -> Distribution<T> fails E,
+  score: fn(T) -> Int fails E,
+  limit: Int,
+) -> Fraction fails E | TooManyStates | MayNeverEnd<T> {
+  require limit >= 0
+
+  play.to_end(self, is_finished, step, score, limit).mean_total
 }
 
 // Brings entries to the one form that their odds have.

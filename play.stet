@@ -1,6 +1,6 @@
 // Plays a rule to its end, by finding each state that can be reached and the move out of it.
 
-import big { Integer }
+import ./fraction { Fraction }
 import ./moves { Move }
 import ./network
 import ./numbering { Numbering }
@@ -8,25 +8,29 @@ import ./odds { Distribution, MayNeverEnd, TooManyStates }
 import ./outcome { Outcome }
 import ./weights { Entry }
 
-// The odds of the state in which play stops.
+pub data Played<T: Outcome> { endings: Distribution<T>, mean_total: Fraction }
+
 pub fn to_end<T: Outcome, E>(
   start: Distribution<T>,
   is_finished: fn(T) -> Bool fails E,
   step: fn(T) -> Distribution<T> fails E,
+  score: fn(T) -> Int fails E,
   limit: Int,
-) -> Distribution<T> fails E | TooManyStates | MayNeverEnd<T> {
+) -> Played<T> fails E | TooManyStates | MayNeverEnd<T> {
   var survey = Survey<T> { states: Numbering(), unfinished: [], limit }
-  first = survey.move_to(start, is_finished)
+  first = survey.move_to(start, 0, is_finished)
   var moves = Map<Int, Move>()
   while survey.unfinished.get(moves.size) is some(number) {
-    next = step(survey.states.outcome_of(number))
-    moves[number] = survey.move_to(next, is_finished)
+    state = copy survey.states.outcome_of(number)
+    moves[number] = survey.move_to(step(state), score(state), is_finished)
   }
 
   // Stopping at the trapped states too gives the chance of reaching one.
   trapped = network.trapped_states(moves)
   moves.retain((number, _) => not trapped.has(number))
   whole = network.play_out(first, moves)
+  total = whole.total()
+  if total.is_zero() { panic("play stops somewhere") }
   stops = Distribution.of_entries(whole.weights.map((number, weight) => Entry {
     outcome: number,
     weight,
@@ -38,7 +42,10 @@ pub fn to_end<T: Outcome, E>(
     fail MayNeverEnd { chance: stops.probability(number => trapped.has(number)), state }
   }
 
-  stops.map(number => copy survey.states.outcome_of(number))
+  Played {
+    endings: stops.map(number => copy survey.states.outcome_of(number)),
+    mean_total: Fraction.of_big(whole.score, total),
+  }
 }
 
 // The states that have been reached so far, and the numbers of the unfinished ones.
@@ -48,9 +55,10 @@ type Survey<T: Outcome> { states: Numbering<T>, unfinished: List<Int>, limit: In
 fn Survey.move_to<T: Outcome, E>(
   edit self,
   next: Distribution<T>,
+  score: Int,
   is_finished: fn(T) -> Bool fails E,
 ) -> Move fails E | TooManyStates {
-  var move = Move { weights: Map(), score: Integer.from_int(0) }
+  var move = Move { weights: Map(), score: next.total.to_integer().mul_int(score) }
   for entry in next.entries {
     move.add_weight(@reach(entry.outcome, is_finished), entry.weight)
   }

@@ -41,12 +41,16 @@ test "a negative number of draws is the caller's mistake" {
 }
 
 test "a negative limit on states is the caller's mistake" {
-  sim.allow_panics(1)
+  sim.allow_panics(2)
   limit = each(-1, Int.min_value())
   expect tasks.isolated(() => die(6).endings(_ => true, die, limit)) fails tasks.StopReport {
     reason: :panic,
     ..,
   }
+
+  expect tasks.isolated(
+    () => die(6).mean_total(_ => true, die, n => n, limit)
+  ) fails tasks.StopReport { reason: :panic, .. }
 }
 
 data Refused { face: Int }

@@ -13,9 +13,22 @@ test "rerolling until a 3 or more is the same as being told that it's 3 or more"
   expect endings == die(6).given(roll => roll >= 3)
 }
 
+test "each reroll adds the score of the roll that it replaces" {
+  expect die(6).mean_total(roll => roll >= 3, _ => die(6), _ => 1, 2) == Fraction(1, 2)
+  expect die(6).mean_total(roll => roll >= 3, _ => die(6), roll => -roll, 2) == Fraction(-3, 4)
+}
+
+test "a total never overflows" {
+  one = Distribution.certain(1)
+  highest = one.mean_total(roll => roll >= 3, _ => die(6), _ => Int.max_value(), 2)
+  lowest = one.mean_total(roll => roll >= 3, _ => die(6), _ => Int.min_value(), 2)
+  expect "{highest} {lowest}" == "27670116110564327421/2 -13835058055282163712"
+}
+
 test "play that starts finished takes no step" {
   five = Distribution.certain(5)
   expect five.endings(roll => roll >= 3, refuse, 0) == five
+  expect five.mean_total(roll => roll >= 3, refuse, refuse, 0) == Fraction(0)
 }
 
 type Craps = first_roll | point(Int) | won | lost
@@ -54,7 +67,9 @@ fn after_roll(state: Craps, total: Int) -> Craps {
 test "craps is won 244 times in 495" {
   start = Distribution<Craps>.certain(:first_roll)
   expect "{start.endings(is_settled, shoot, 7)}" == "\{won: 244/495, lost: 251/495}"
+  expect start.mean_total(is_settled, shoot, _ => 1, 7) == Fraction(557, 165)
   expect start.endings(is_settled, shoot, 6) fails TooManyStates { limit: 6 }
+  expect start.mean_total(is_settled, shoot, _ => 1, 6) fails TooManyStates { limit: 6 }
 }
 
 // A genotype is its number of `a` alleles, and a pair has the lower one first.
@@ -74,6 +89,8 @@ fn breed(pair: Pair) -> Distribution<Pair> {
 test "inbreeding fixes an allele by how common it is" {
   start = Distribution.certain((0, 1))
   expect start.endings(is_fixed, breed, 4) == Distribution.weighted([((0, 0), 3), ((2, 2), 1)])
+  expect start.mean_total(is_fixed, breed, _ => 1, 4) == Fraction(29, 6)
+  expect start.mean_total(is_fixed, breed, pair => pair.0 % 2 + pair.1 % 2, 4) == Fraction(6)
 }
 
 fn trap(state: Int) -> Distribution<Int> {
@@ -97,6 +114,11 @@ test "a trap is reported with its chance and its first state" {
     chance,
     state: 2,
   } and chance == Fraction(2, 3)
+
+  expect Distribution.certain(0).mean_total(n => n == 1, trap, _ => 0, 4) fails MayNeverEnd {
+    chance,
+    state: 2,
+  } and chance == Fraction(2, 3)
 }
 
 test "a trap is only reported if nothing else went wrong" {
@@ -106,8 +128,21 @@ test "a trap is only reported if nothing else went wrong" {
   expect start.endings(n => n == 1 or n == 4 and refuse(n), trap, 4) fails Refused { state: 4 }
 }
 
+test "the same goes for a mean total, whose score can fail inside the trap" {
+  start = Distribution.certain(0)
+  expect start.mean_total(n => n == 1, trap, _ => 1, 3) fails TooManyStates { limit: 3 }
+  expect start.mean_total(n => n == 1, broken_trap, _ => 1, 4) fails Refused { state: 4 }
+  expect start.mean_total(
+    n => n == 1,
+    trap,
+    n => if n == 4 { refuse(n) } else { 1 },
+    4,
+  ) fails Refused { state: 4 }
+}
+
 test "a trap that has no chance isn't there" {
   expect Distribution.certain(0).endings(n => n == 1, avoided_trap, 4) == Distribution.certain(1)
+  expect Distribution.certain(0).mean_total(n => n == 1, avoided_trap, _ => 1, 4) == Fraction(2)
 }
 
 fn has_stopped(total: Int) -> Bool { total % 6 != 0 }
@@ -115,6 +150,8 @@ fn has_stopped(total: Int) -> Bool { total % 6 != 0 }
 fn explode(total: Int) -> Distribution<Int> { die(6).map(roll => total + roll) }
 
 test "an exploding die has too many states" {
+  expect Distribution.certain(0)
+    .mean_total(has_stopped, explode, _ => 1, 1000) fails TooManyStates { limit: 1000 }
   expect Distribution.certain(0).endings(has_stopped, explode, 1000) fails TooManyStates {
     limit: 1000,
   }
