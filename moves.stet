@@ -2,6 +2,7 @@
 
 import big { Integer, Nat }
 import ./divisors { exact_quotient, gcd }
+import ./weights { Entry }
 
 // Play goes to each target with a chance of its weight over the total of the weights. The mean
 // score that it gains on the way is `score` over that same total.
@@ -45,13 +46,11 @@ fn Move.multiply(edit self, scale: Nat) {
 
 // Divides the weights and the score by their greatest common divisor.
 fn Move.reduce(edit self) {
-  var common = copy @score.magnitude
-  for _, weight in @weights {
-    common = gcd(weight, common)
-    if common.to_u64() == 1 { return }
-  }
-
-  if common.is_zero() { return }
+  var parts = @weights.map((target, weight) => Entry { outcome: target, weight })
+  parts.push(Entry { outcome: 0, weight: @score.magnitude })
+  if parts.all(part => part.weight.is_zero()) { return }
+  common = weights.find_common_factor(parts)
+  if common.to_u64() == 1 { return }
   for _, edit weight in @weights { weight = exact_quotient(weight, common) }
   magnitude = exact_quotient(@score.magnitude, common)
   @score = Integer.from_sign_and_magnitude(@score.negative, magnitude)

@@ -41,12 +41,19 @@ pub fn play_out(take start: Move, take moves: Map<Int, Move>) -> Move {
   start
 }
 
-fn is_cheaper(a: (i128, Int), b: (i128, Int)) -> Bool { a < b }
+fn is_cheaper(a: (F64, Int), b: (F64, Int)) -> Bool { a < b }
 
-// How many weights it would change to take a state out, which is Markowitz's rule. It's zero if
-// only the start leads there, so a game that never goes back is simply played forward.
-fn Network.cost(self, state: Int) -> i128 {
-  i128(@sources.get(state)?.size else 0) * i128(@moves.get(state)?.weights.size else 0)
+// Even a weight of 1 takes a word.
+const overhead_bits = 64.0
+
+// About how many bits it would add to other moves to take a state out. It's zero if only the start
+// leads there, so a game that never goes back is simply played forward. Counting bits, and not just
+// weights, joins a long path in pairs and then pairs of pairs, so that few sums are large.
+fn Network.cost(self, state: Int) -> F64 {
+  move = @moves.get(state) else return 0.0
+  var bits = 0.0
+  for _, weight in move.weights { bits += F64(weight.bit_length()) + overhead_bits }
+  F64(@sources.get(state)?.size else 0) * bits
 }
 
 // Sends every move that led to a state on by `onward`. Returns the states that were next to it.

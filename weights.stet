@@ -94,7 +94,7 @@ internal fn in_lowest_terms<T: Outcome>(take entries: List<Entry<T>>) -> List<En
   reduced
 }
 
-fn find_common_factor<T: Outcome>(entries: [Entry<T>]) -> Nat {
+internal fn find_common_factor<T: Outcome>(entries: [Entry<T>]) -> Nat {
   proved require total_weight(entries) > 0
   claim result.value() == common_factor(entries)
 

@@ -1,0 +1,133 @@
+// Plays large games to their ends, and checks the answers and how long they take.
+
+import big { Nat }
+import odds { Distribution, Fraction, MayNeverEnd, TooManyStates }
+
+data Wrong { name: Text }
+data TooSlow { name: Text, taken: Duration }
+
+// Each of these takes a fraction of a second, so a slow or busy machine still has time.
+const allowance = 5s
+
+fn check<E>(name: Str, is_right: fn() -> Bool fails E) {
+  start = Clock.monotonic()
+  if not is_right() { fail Wrong { name } }
+  taken = Clock.monotonic() - start
+  Console.print("{name}: {taken}")
+  if taken > allowance { fail TooSlow { name, taken } }
+}
+
+fn bet(coins: Int, winning: Int, losing: Int) -> Distribution<Int> {
+  Distribution.weighted([(coins + 1, winning), (coins - 1, losing)])
+}
+
+// The gambler starts with half of the goal.
+fn walk(goal: Size) {
+  half = goal / 2
+  start = Distribution<Int>.certain(half)
+  check("a fair walk to {goal}", () => {
+    start.endings(n => n == 0 or n == goal, n => bet(n, 1, 1), goal - 1)
+        == Distribution<Int>.uniform([0, goal])
+      and start.mean_total(n => n == 0 or n == goal, n => bet(n, 1, 1), _ => 1, goal - 1)
+        == Fraction(half * half)
+  })
+
+  (nines, tens) = (Nat.from_u64(9).pow(half), Nat.from_u64(10).pow(half))
+  check("a biased walk to {goal}", () => {
+    endings = start.endings(n => n == 0 or n == goal, n => bet(n, 9, 10), goal - 1)
+    endings.probability(n => n == goal) == Fraction.of_big(nines.to_integer(), nines.add(tens))
+  })
+}
+
+// The attacker's units, and the defender's.
+type Armies = (Int, Int)
+
+fn is_over(armies: Armies) -> Bool { armies.0 == 0 or armies.1 == 0 }
+
+// Some dice, from the highest to the lowest.
+fn roll(count: Size) -> Distribution<List<Int>> {
+  die = Distribution.uniform([1, 2, 3, 4, 5, 6])
+  die.sum_of(count, List<Int>(), (dice, face) => (dice + [face]).sorted().reversed())
+}
+
+fn losses_with(attacking: Size, defending: Size) -> Distribution<Armies> {
+  roll(attacking).combine(roll(defending), (attack, defense) => {
+    var lost = (0, 0)
+    for at in 0..min(attack.size, defense.size) {
+      if attack[at] > defense[at] { lost.1 += 1 } else { lost.0 += 1 }
+    }
+
+    lost
+  })
+}
+
+// `losses` has the odds of what each side loses, by how many dice they roll.
+fn clash(armies: Armies, losses: Map<Armies, Distribution<Armies>>) -> Distribution<Armies> {
+  dice = (min(armies.0, 3), min(armies.1, 2))
+  losses[dice].map(lost => (armies.0 - lost.0, armies.1 - lost.1))
+}
+
+fn fight() {
+  var losses = Map<Armies, Distribution<Armies>>()
+  for attacking in 1..=3 {
+    for defending in 1..=2 {
+      losses[(attacking, defending)] = losses_with(attacking, defending)
+    }
+  }
+
+  skirmish = Distribution.certain((3, 2))
+  check("3 against 2", () => {
+    endings = skirmish.endings(is_over, armies => clash(armies, losses), 6)
+    endings.probability(armies => armies.1 == 0) == Fraction(6_610_505, 10_077_696)
+      and skirmish.mean_total(is_over, armies => clash(armies, losses), _ => 1, 6)
+        == Fraction(1_548_859, 839_808)
+  })
+
+  battle = Distribution.certain((60, 60))
+  var by_hand = battle
+  for _ in 0..120 {
+    by_hand = by_hand.chain(armies => {
+      if is_over(armies) { Distribution.certain(armies) } else { clash(armies, losses) }
+    })
+  }
+
+  check("60 against 60", () => {
+    endings = battle.endings(is_over, armies => clash(armies, losses), 3600)
+    chance = endings.probability(armies => armies.1 == 0)
+    endings == by_hand
+      and chance.compare(Fraction(7582, 10_000)) > 0
+      and chance.compare(Fraction(7583, 10_000)) < 0
+  })
+}
+
+// New states keep coming at both ends of the ordering.
+fn wander() {
+  check("a walk with no walls", () => {
+    _ = Distribution.certain(0)
+        .endings(_ => false, n => bet(n, 1, 1), 200_000) catch TooManyStates(_) {
+      return true
+    }
+
+    false
+  })
+}
+
+// Play starts anywhere, and each state has an ending of its own.
+fn scatter() {
+  states = List.filled_by(20_000, at => at + 1)
+  check("a wide start", () => {
+    endings = Distribution.uniform(states)
+      .endings(n => n < 0, n => Distribution.weighted([(-n, 1), (n, n)]), states.size)
+    endings == Distribution.uniform(states.map(n => -n))
+  })
+}
+
+fn main() {
+  walk(1000)
+  walk(10_000)
+
+  // A function can only pass on MayNeverEnd for one type of state.
+  fight() catch MayNeverEnd(_) { fail Wrong { name: "a fight" } }
+  wander()
+  scatter()
+}
