@@ -61,6 +61,23 @@ fn main() {
   show(coin.sum_of(2, Hand { cards: [] }, (hand, n) => Hand { cards: hand.cards + [n] }))
   show(coin.chain(a => coin.map(b => Card { rank: a + b, suit: 'H' })))
   show(coin.sum_of(2, 0, add_ints).map(n => Fraction(n, 4)))
+  show(
+    Distribution.certain(Length { meters: 0.0 }).endings(
+      walked => walked.meters > 0.0,
+      _ => coin.combine(coin, (a, b) => Length { meters: F64(a + b) }),
+      1,
+    ) catch _ { panic("play ends") }
+  )
+
+  // Collecting all three faces comes back to equal states whose keys are in another order.
+  collected = Distribution.certain(Faces { seen: Set() })
+  length = collected.mean_total(
+    faces => faces.seen.size == 3,
+    faces => Distribution.uniform([1, 2, 3]).map(n => Faces { seen: Set.of([n]).union(faces.seen) }),
+    _ => 1,
+    7,
+  )
+  if length != Fraction(11, 2) { panic("the mean length is wrong") }
 
   // This function has an effect.
   show(coin.sum_of(2, 0, (a, b) => {
@@ -76,5 +93,5 @@ fn show<T: Outcome>(odds: Distribution<T>) {
 STET
 
 stet release
-yes '[1/4, 1/2, 1/4]' | head -n 7 > "$work/expected"
+yes '[1/4, 1/2, 1/4]' | head -n 8 > "$work/expected"
 out/main | diff "$work/expected" -

@@ -111,3 +111,37 @@ test "an ordering by <= that ties no unequal outcomes is exact" (recipe: Recipe)
   expect model.has_counts_of(Distribution.uniform(levels), levels)
   expect Distribution.uniform(levels) == Distribution.uniform(levels.reversed())
 }
+
+// Passes through the states in turn, so that no distribution holds two of them.
+fn play_through<T: Outcome>(states: [T]) -> Distribution<T> {
+  Distribution.certain(states[0]).endings(
+    state => state == states[states.size - 1],
+    state => Distribution.certain(states[(states.find(state) else panic("it's listed")) + 1]),
+    states.size,
+  ) catch _ {
+    panic("play ends")
+  }
+}
+
+fn expect_tie_reported_in_play<T: Outcome>(states: [T]) {
+  sim.allow_panics(1)
+  expect tasks.isolated(() => play_through(states)) fails tasks.StopReport { reason: :panic, .. }
+  stop = runtime.last_stop() else panic("the call was stopped")
+  expect stop.message == "is_before has to put one of any two unequal outcomes first"
+}
+
+test "states that tie are reported, however many steps apart they are" {
+  between = List.filled_by(each(0..9), at => (at * 5 % 9 * 2, 'H'))
+  states = [(7, 'H')].list() + between + [(7, 'S')]
+  if each(true, false) {
+    expect_tie_reported_in_play(states.map(((rank, suit)) => Card { rank, suit }))
+  } else {
+    expect_tie_reported_in_play(states.map(((points, letter)) => Tile { points, letter }))
+  }
+}
+
+test "an ordering by <= recognizes a state that comes again" {
+  levels = Distribution.uniform(List.filled_by(6, number => Level { number }))
+  expect levels.endings(level => level.number >= 4, _ => levels, 4)
+    == levels.given(level => level.number >= 4)
+}
