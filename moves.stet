@@ -1,7 +1,9 @@
 // The odds of going from one numbered state to the next, and how to leave out a stop on the way.
 
+part proofs/moves
+
 import big { Integer, Nat }
-import ./divisors { exact_quotient, gcd }
+import ./divisors { divides, exact_quotient, gcd }
 import ./weights { Entry }
 
 // Play goes to each target with a chance of its weight over the total of the weights. The mean
@@ -10,9 +12,21 @@ pub data Move { weights: Map<Int, Nat>, score: Integer }
 
 // Makes a move out of `state` go on until it's somewhere else. The other targets share the chance
 // of staying, and the score is spread over less weight, as it's gained on each try.
-pub fn Move.leave(edit self, state: Int) { @weights.swap_remove(state) }
+pub fn Move.leave(edit self, state: Int) {
+  claim every values: Values {
+    @balances(state, values) == (old self).balances(state, values)
+  }
+
+  claim every target: Int {
+    @weights.has(target) == (target != state and (old @weights).has(target))
+  }
+
+  @weights.swap_remove(state)
+}
 
 pub fn Move.total(self) -> Nat {
+  claim result.value() == total_of(@weights.entry_list())
+
   var sum = Nat.zero()
   for _, weight in @weights { sum = sum.add(weight) }
   sum
@@ -20,38 +34,150 @@ pub fn Move.total(self) -> Nat {
 
 // Wherever this move would stop at `state`, makes it carry on with `onward`.
 pub fn Move.pass_through(edit self, state: Int, onward: Move) {
+  claim every values: Values, from: Int {
+    if (old self).balances(from, values) and onward.balances(state, values) {
+      @balances(from, values)
+    }
+  }
+
+  claim every target: Int {
+    @weights.has(target)
+      == (target != state and (old @weights).has(target)
+        or (old @weights).has(state) and onward.weights.has(target))
+  }
+
+  spec before = self
   arriving = @weights.swap_remove(state) else return
   total = onward.total()
   common = gcd(arriving, total)
   if common.is_zero() { panic("a target has some weight") }
+  proof divisors.gcd_divides_both(arriving.value(), total.value())
   (scale, share) = (exact_quotient(total, common), exact_quotient(arriving, common))
+  prove scale.value() * arriving.value() == share.value() * total.value()
 
   // A move can have thousands of targets, so the others are only touched if the total has to grow.
   has_to_grow = scale.to_u64() != 1
+  spec rest = self
   if has_to_grow { @multiply(scale) }
-  for target, weight in onward.weights { @add_weight(target, share.mul(weight)) }
-  @score = @score.add(onward.score.mul(share.to_integer()))
+  prove is_scaled(self, rest, scale.value())
+  @add_share(onward, share)
+  prove every values: Values, from: Int {
+    if before.balances(from, values) and onward.balances(state, values) { @balances(from, values) }
+  } by {
+    prove before.worth(values) == rest.worth(values) + arriving.value() * values.at(state)
+    prove before.mass() == rest.mass() + arriving.value()
+    substitution_balances(
+      rest.worth(values),
+      rest.mass(),
+      arriving.value(),
+      total.value(),
+      scale.value(),
+      share.value(),
+      values.at(from),
+      values.at(state),
+    )
+  }
+
   if has_to_grow { @reduce() }
 }
 
 pub fn Move.add_weight(edit self, target: Int, weight: Nat) {
+  claim @mass() == (old self).mass() + weight.value()
+  claim every values: Values {
+    @worth(values) == (old self).worth(values) + weight.value() * values.at(target)
+  }
+
+  claim every other: Int {
+    @weights.has(other) == (other == target or (old @weights).has(other))
+  }
+
+  claim @score == old @score
+
   edit sum = @weights.get_or_insert(target, Nat.zero())
   sum = sum.add(weight)
 }
 
+fn Move.add_share(edit self, other: Move, share: Nat) {
+  claim @mass() == (old self).mass() + share.value() * other.mass()
+  claim every values: Values {
+    @worth(values) == (old self).worth(values) + share.value() * other.worth(values)
+  }
+
+  claim every target: Int {
+    @weights.has(target) == (other.weights.has(target) or (old @weights).has(target))
+  }
+
+  for target, weight in other.weights { @add_weight(target, share.mul(weight)) }
+  @score = @score.add(other.score.mul(share.to_integer()))
+}
+
 fn Move.multiply(edit self, scale: Nat) {
+  claim is_scaled(self, old self, scale.value())
+
+  spec before = @weights.entry_list()
   for _, edit weight in @weights { weight = weight.mul(scale) }
+  proof sums_scale(@weights.entry_list(), before, scale.value())
   @score = @score.mul(scale.to_integer())
 }
 
 // Divides the weights and the score by their greatest common divisor.
 fn Move.reduce(edit self) {
+  claim every values: Values, from: Int {
+    if (old self).balances(from, values) { @balances(from, values) }
+  }
+
+  claim every target: Int { @weights.has(target) == (old @weights).has(target) }
+
   var parts = @weights.map((target, weight) => Entry { outcome: target, weight })
   parts.push(Entry { outcome: 0, weight: @score.magnitude })
   if parts.all(part => part.weight.is_zero()) { return }
   common = weights.find_common_factor(parts)
   if common.to_u64() == 1 { return }
+  proof weights.common_factor_divides_all(parts)
+  @divide(common)
+}
+
+fn Move.divide(edit self, common: Nat) {
+  proved require divides(common.value(), @score.magnitude.value())
+  proved require every _, weight in @weights { divides(common.value(), weight.value()) }
+  claim is_scaled(old self, self, common.value())
+
+  spec before = @weights.entry_list()
   for _, edit weight in @weights { weight = exact_quotient(weight, common) }
+  proof sums_scale(before, @weights.entry_list(), common.value())
   magnitude = exact_quotient(@score.magnitude, common)
   @score = Integer.from_sign_and_magnitude(@score.negative, magnitude)
+}
+
+// The claims are written in terms of these definitions, which are never compiled.
+
+// A fraction for each numbered state, all over one denominator. Any other number stands for the
+// start.
+pub spec data Values { of_states: List<Int>, of_start: Int, denominator: Int }
+
+pub spec fn Values.at(self, state: Int) -> Int { @of_states.get(state) else @of_start }
+
+// Whether the value of `from` is the mean score of this move, plus the mean value of its target.
+pub spec fn Move.balances(self, from: Int, values: Values) -> Bool {
+  @worth(values) == @mass() * values.at(from)
+}
+
+pub spec fn Move.worth(self, values: Values) -> Int {
+  worth_of(@weights.entry_list(), values) + @score.value() * values.denominator
+}
+
+pub spec fn Move.mass(self) -> Int { total_of(@weights.entry_list()) }
+
+pub spec fn worth_of(entries: [MapEntry<Int, Nat>], values: Values) -> Int {
+  entries.sum(entry => entry.value.value() * values.at(entry.key))
+}
+
+pub spec fn total_of(entries: [MapEntry<Int, Nat>]) -> Int {
+  entries.sum(entry => entry.value.value())
+}
+
+spec fn is_scaled(large: Move, small: Move, factor: Int) -> Bool {
+  large.mass() == factor * small.mass()
+    and (every values: Values { large.worth(values) == factor * small.worth(values) })
+    and every target: Int { large.weights.has(target) == small.weights.has(target) }
 }

@@ -36,7 +36,7 @@ proof fn common_divisor_divides_factor<T: Outcome>(entries: [Entry<T>], common: 
   }
 }
 
-proof fn common_factor_divides_all<T: Outcome>(entries: [Entry<T>]) {
+pub proof fn common_factor_divides_all<T: Outcome>(entries: [Entry<T>]) {
   claim (common_factor(entries) == 0) == (total_weight(entries) == 0)
   claim if total_weight(entries) > 0 {
     every entry in entries { divides(common_factor(entries), entry.weight.value()) }

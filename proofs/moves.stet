@@ -1,0 +1,31 @@
+// Lemmas about the sums over a move's weights.
+
+part of moves
+
+proof fn substitution_balances(
+  worth: Int,
+  mass: Int,
+  arriving: Int,
+  total: Int,
+  scale: Int,
+  share: Int,
+  from: Int,
+  through: Int,
+) {
+  require scale * arriving == share * total, worth + arriving * through == (mass + arriving) * from
+  claim scale * worth + share * (total * through) == (scale * mass + share * total) * from
+}
+
+proof fn sums_scale(large: [MapEntry<Int, Nat>], small: [MapEntry<Int, Nat>], factor: Int) {
+  require large.size == small.size
+  require every at in 0..large.size {
+    large[at].key == small[at].key and large[at].value.value() == factor * small[at].value.value()
+  }
+
+  claim total_of(large) == factor * total_of(small)
+  claim every values: Values { worth_of(large, values) == factor * worth_of(small, values) }
+
+  if small.size > 0 {
+    sums_scale(large[..large.size - 1], small[..small.size - 1], factor)
+  }
+}
