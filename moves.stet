@@ -151,9 +151,11 @@ fn Move.divide(edit self, common: Nat) {
 
 // The claims are written in terms of these definitions, which are never compiled.
 
-// A fraction for each numbered state, all over one denominator. Any other number stands for the
-// start.
+// A fraction for the start and for each numbered state, all over one denominator.
 pub spec data Values { of_states: List<Int>, of_start: Int, denominator: Int }
+
+// The start is given a number that no state has.
+pub const the_start = -1
 
 pub spec fn Values.at(self, state: Int) -> Int { @of_states.get(state) else @of_start }
 
