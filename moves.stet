@@ -4,6 +4,8 @@ part proofs/moves
 
 import big { Integer, Nat }
 import ./divisors { divides, exact_quotient, gcd }
+import ./fraction { Fraction }
+import ./proofs/mixtures
 import ./weights { Entry }
 
 // Play goes to each target with a chance of its weight over the total of the weights. The mean
@@ -24,12 +26,72 @@ pub fn Move.leave(edit self, state: Int) {
   @weights.swap_remove(state)
 }
 
-pub fn Move.total(self) -> Nat {
+fn Move.total(self) -> Nat {
   claim result.value() == total_of(@weights.entry_list())
 
   var sum = Nat.zero()
   for _, weight in @weights { sum = sum.add(weight) }
   sum
+}
+
+// Returns the chance that this move goes to one of some states.
+pub fn Move.chance_of(self, states: Set<Int>) -> Fraction {
+  claim @has_chance_of(states, result)
+
+  var sum = Nat.zero()
+  for target, weight in @weights {
+    if states.has(target) { sum = sum.add(weight) }
+  }
+
+  prove sum.value() == @weights.entry_list()
+    .sum(entry => if states.has(entry.key) { entry.value.value() } else { 0 })
+  proof worth_of_some(@weights.entry_list(), states)
+  prove every values: Values {
+    if @balances(the_start, values) and values.per_point == 0 and every target, _ in @weights {
+      values.at(target) == if states.has(target) { values.denominator } else { 0 }
+    } {
+      sum.value() * values.denominator == values.of_start * @mass()
+    }
+  } by {
+    prove worth_of(@weights.entry_list(), values) == values.denominator * sum.value()
+  }
+
+  @per_weight(sum.to_integer())
+}
+
+pub fn Move.mean_score(self) -> Fraction {
+  claim @has_mean_score(result)
+
+  @per_weight(@score)
+}
+
+fn Move.per_weight(self, amount: Integer) -> Fraction {
+  claim @mass() > 0, result.is_ratio(amount.value(), @mass())
+  claim every values: Values {
+    if amount.value() * values.denominator == values.of_start * @mass() {
+      result.is_ratio(values.of_start, values.denominator)
+    }
+  }
+
+  total = @total()
+  if total.is_zero() { panic("play stops somewhere") }
+  ratio = Fraction.of_big(amount, total)
+  prove every values: Values {
+    if amount.value() * values.denominator == values.of_start * @mass() {
+      ratio.is_ratio(values.of_start, values.denominator)
+    }
+  } by {
+    mixtures.ratios_are_transitive(
+      ratio.numerator.value(),
+      ratio.denominator.value(),
+      amount.value(),
+      @mass(),
+      values.of_start,
+      values.denominator,
+    )
+  }
+
+  ratio
 }
 
 // Wherever this move would stop at `state`, makes it carry on with `onward`.
@@ -151,8 +213,9 @@ fn Move.divide(edit self, common: Nat) {
 
 // The claims are written in terms of these definitions, which are never compiled.
 
-// A fraction for the start and for each numbered state, all over one denominator.
-pub spec data Values { of_states: List<Int>, of_start: Int, denominator: Int }
+// A fraction for the start and for each numbered state, all over one denominator. A point of
+// score adds `per_point` to a numerator, so that's zero where the fractions are chances.
+pub spec data Values { of_states: List<Int>, of_start: Int, denominator: Int, per_point: Int }
 
 // The start is given a number that no state has.
 pub const the_start = -1
@@ -164,8 +227,30 @@ pub spec fn Move.balances(self, from: Int, values: Values) -> Bool {
   @worth(values) == @mass() * values.at(from)
 }
 
+// Whether `chance` is the start's value, wherever those states are worth 1 and other targets 0.
+pub spec fn Move.has_chance_of(self, states: Set<Int>, chance: Fraction) -> Bool {
+  every values: Values {
+    if @balances(the_start, values) and values.per_point == 0 and every target, _ in @weights {
+      values.at(target) == if states.has(target) { values.denominator } else { 0 }
+    } {
+      chance.is_ratio(values.of_start, values.denominator)
+    }
+  }
+}
+
+// Whether `mean` is the start's value, wherever the score counts and the targets are worth 0.
+pub spec fn Move.has_mean_score(self, mean: Fraction) -> Bool {
+  every values: Values {
+    if @balances(the_start, values)
+        and values.per_point == values.denominator
+        and every target, _ in @weights { values.at(target) == 0 } {
+      mean.is_ratio(values.of_start, values.denominator)
+    }
+  }
+}
+
 pub spec fn Move.worth(self, values: Values) -> Int {
-  worth_of(@weights.entry_list(), values) + @score.value() * values.denominator
+  worth_of(@weights.entry_list(), values) + @score.value() * values.per_point
 }
 
 pub spec fn Move.mass(self) -> Int { total_of(@weights.entry_list()) }

@@ -48,7 +48,10 @@ fn sources_of(moves: Map<Int, Move>) -> Map<Int, Set<Int>> {
 // Returns one move that does what `start` and all the moves after it do. Play has to be able to
 // stop from every state.
 pub fn play_out(take start: Move, take moves: Map<Int, Move>) -> Move {
-  claim every target, _ in result.weights { not (old moves).has(target) }
+  claim every target, _ in result.weights {
+    is_target(old start, old moves, target) and not (old moves).has(target)
+  }
+
   claim every values: Values {
     if (old start).balances(the_start, values) and all_balance(old moves, values) {
       result.balances(the_start, values)
@@ -64,6 +67,14 @@ pub fn play_out(take start: Move, take moves: Map<Int, Move>) -> Move {
   var queue = Heap.of(network.moves.map((state, _) => (network.cost(state), state)), is_cheaper)
   while not network.moves.is_empty() {
     invariant network.is_linked()
+    invariant every from: Int, to: Int {
+      if leads(network.moves, from, to) { is_target(first, given, to) }
+    }
+
+    invariant every to: Int {
+      if start.weights.has(to) { is_target(first, given, to) }
+    }
+
     invariant every from: Int, to: Int {
       if leads(network.moves, from, to) and given.has(to) { network.moves.has(to) }
     }
@@ -178,10 +189,10 @@ fn Network.bypass(edit self, state: Int, onward: Move) -> List<Int> {
 
 // Returns the states from which play can never stop.
 pub fn trapped_states(moves: Map<Int, Move>) -> Set<Int> {
-  claim is_trap(moves, result)
-  claim every trap: Set<Int> {
-    if is_trap(moves, trap) {
-      every state in trap { result.has(state) }
+  claim is_trap(moves, result.keys())
+  claim every trap: Region {
+    if is_trap(moves, trap.states) {
+      every state in trap.states { result.has(state) }
     }
   }
 
@@ -196,9 +207,9 @@ pub fn trapped_states(moves: Map<Int, Move>) -> Set<Int> {
     }
 
     invariant every state in escapes { not trapped.has(state) }
-    invariant every trap: Set<Int> {
-      if is_trap(moves, trap) {
-        every state in trap { trapped.has(state) }
+    invariant every trap: Region {
+      if is_trap(moves, trap.states) {
+        every state in trap.states { trapped.has(state) }
       }
     }
 
@@ -214,9 +225,9 @@ pub fn trapped_states(moves: Map<Int, Move>) -> Set<Int> {
       }
 
       invariant not trapped.has(escape), every state in escapes { not trapped.has(state) }
-      invariant every trap: Set<Int> {
-        if is_trap(moves, trap) {
-          every state in trap { trapped.has(state) }
+      invariant every trap: Region {
+        if is_trap(moves, trap.states) {
+          every state in trap.states { trapped.has(state) }
         }
       }
 
@@ -234,8 +245,15 @@ pub spec fn leads(moves: Map<Int, Move>, from: Int, to: Int) -> Bool {
   moves.get(from) is some(move) and move.weights.has(to)
 }
 
+pub spec fn is_target(start: Move, moves: Map<Int, Move>, state: Int) -> Bool {
+  start.weights.has(state) or any from: Int { leads(moves, from, state) }
+}
+
+// Some numbered states, with no limit on how many.
+pub spec data Region { states: List<Int> }
+
 // Whether each of some states has a move, and none of those leads anywhere else.
-pub spec fn is_trap(moves: Map<Int, Move>, states: Set<Int>) -> Bool {
+pub spec fn is_trap(moves: Map<Int, Move>, states: [Int]) -> Bool {
   (every state in states { moves.has(state) }) and every from: Int, to: Int {
     if states.has(from) and leads(moves, from, to) { states.has(to) }
   }

@@ -7,12 +7,18 @@ import ./outcome { Outcome }
 // adding an outcome seldom has to sort a long one.
 pub type Numbering<T: Outcome> { pub readonly outcomes: List<T> = [], runs: List<List<Int>> = [] }
 
-pub fn Numbering.new() -> Numbering<T> { Numbering {} }
+pub fn Numbering.new() -> Numbering<T> {
+  claim result.outcomes.is_empty()
+
+  Numbering {}
+}
 
 pub fn Numbering.outcome_of(self, number: Int) -> read T { numbered(@outcomes, number) }
 
 // Returns an outcome's number, or none if it hasn't been added.
 pub fn Numbering.find(self, wanted: T) -> Int? {
+  claim if result is some(number) { 0 <= number < @outcomes.size and @outcomes[number] == wanted }
+
   for run in @runs {
     at = run.partition_point(number => comes_first(@outcome_of(number), wanted))
     number = run.get(at) else continue
@@ -27,6 +33,8 @@ pub fn Numbering.find(self, wanted: T) -> Int? {
 
 // Gives the next number to an outcome that `find` didn't find.
 pub fn Numbering.add(edit self, take value: T) -> Int {
+  claim result == old @outcomes.size, identical(@outcomes, old @outcomes + [old value])
+
   number = @outcomes.size
   @outcomes.push(value)
   var run: List<Int> = [number]

@@ -14,6 +14,7 @@ import ./outcome
 import ./play
 import ./proofs/mixtures
 import ./proofs/sums
+import ./rules { Rule }
 import ./weights {
   Tally, always_succeeds, can_fail_with, total_weight, weight_giving, weight_of, weight_where,
   weighted_sum,
@@ -368,8 +369,19 @@ pub fn Distribution.endings<T: Outcome, E>(
   limit: Int,
 ) -> Distribution<T> fails E | TooManyStates | MayNeverEnd<T> {
   require limit >= 0
+  claim if succeeds {
+    any rule: Rule<T> {
+      rule.is_of(self, is_finished, step, limit) and rule.always_ends() and rule.has_endings(result)
+    }
+  }
 
-  play.to_end(self, is_finished, step, _ => 0, limit).endings
+  claim if fails MayNeverEnd(refusal) {
+    any rule: Rule<T> {
+      rule.is_of(self, is_finished, step, limit) and rule.has_refusal(refusal)
+    }
+  }
+
+  play.explore(self, is_finished, step, _ => 0, limit).play().endings
 }
 
 // Plays as `endings` does, and returns the mean total of a score. Each step adds the score of the
@@ -382,8 +394,24 @@ pub fn Distribution.mean_total<T: Outcome, E>(
   limit: Int,
 ) -> Fraction fails E | TooManyStates | MayNeverEnd<T> {
   require limit >= 0
+  claim if succeeds {
+    any rule: Rule<T> {
+      rule.is_of(self, is_finished, step, limit)
+        and rule.is_scored_by(score)
+        and rule.always_ends()
+        and rule.has_mean_total(result)
+    }
+  }
 
-  play.to_end(self, is_finished, step, score, limit).mean_total
+  claim if fails MayNeverEnd(refusal) {
+    any rule: Rule<T> {
+      rule.is_of(self, is_finished, step, limit)
+        and rule.is_scored_by(score)
+        and rule.has_refusal(refusal)
+    }
+  }
+
+  play.explore(self, is_finished, step, score, limit).play().mean_total
 }
 
 // Brings entries to the one form that their odds have.

@@ -1,86 +1,212 @@
 // Plays a rule to its end, by finding each state that can be reached and the move out of it.
 
+part proofs/play
+
+import big { Nat }
 import ./fraction { Fraction }
-import ./moves { Move }
-import ./network
+import ./moves { Move, Values, the_start, total_of, worth_of }
+import ./network { Region, all_balance, is_target, is_trap, leads }
 import ./numbering { Numbering }
 import ./odds { Distribution, MayNeverEnd, TooManyStates }
-import ./outcome { Outcome }
-import ./weights { Entry }
+import ./outcome { Outcome, is_totally_ordered }
+import ./proofs/mixtures
+import ./rules { Guess, Rule, Step, can_give }
+import ./weights { Entry, total_weight, weight_of, weighted_sum }
 
 pub data Played<T: Outcome> { endings: Distribution<T>, mean_total: Fraction }
 
-pub fn to_end<T: Outcome, E>(
+// The states that can be reached, the move from the start, and that from each unfinished state.
+pub type Chart<T: Outcome> {
+  states: Numbering<T>,
+  first: Move,
+  moves: Map<Int, Move>,
+  pub readonly rule: ProofOnly<Rule<T>>,
+}
+  claim is_draw(@first, @rule.start, 0, @states.outcomes)
+  claim are_steps(@moves, @rule.steps, @states.outcomes)
+  claim are_traced(@states.outcomes, @rule)
+  claim every step in @rule.steps { @states.outcomes.has(step.state) }
+
+// This makes all the calls of the user's functions, so their failures come before any trap is seen.
+pub fn explore<T: Outcome, E>(
   start: Distribution<T>,
   is_finished: fn(T) -> Bool fails E,
   step: fn(T) -> Distribution<T> fails E,
   score: fn(T) -> Int fails E,
   limit: Int,
-) -> Played<T> fails E | TooManyStates | MayNeverEnd<T> {
-  var survey = Survey<T> { states: Numbering(), unfinished: [], limit }
-  first = survey.move_to(start, 0, is_finished)
-  var moves = Map<Int, Move>()
-  while survey.unfinished.get(moves.size) is some(number) {
-    state = copy survey.states.outcome_of(number)
-    moves[number] = survey.move_to(step(state), score(state), is_finished)
+) -> Chart<T> fails E | TooManyStates {
+  claim if succeeds {
+    result.is_complete()
+      and result.rule.is_of(start, is_finished, step, limit)
+      and result.rule.is_scored_by(score)
   }
 
-  // Stopping at the trapped states too gives the chance of reaching one.
-  trapped = network.trapped_states(moves)
-  moves.retain((number, _) => not trapped.has(number))
-  whole = network.play_out(first, moves)
-  total = whole.total()
-  if total.is_zero() { panic("play stops somewhere") }
-  stops = Distribution.of_entries(whole.weights.map((number, weight) => Entry {
-    outcome: number,
-    weight,
-  })) catch _ {
-    panic("play stops somewhere")
+  var chart = Chart(start), unfinished = List<Int>(), asked = 0, done = 0
+  loop {
+    invariant 0 <= done <= unfinished.size <= max(limit, 0),
+      0 <= asked <= chart.states.outcomes.size
+    invariant chart.rule.start == start, chart.rule.steps.size == done
+    invariant are_unfinished(unfinished, chart.states.outcomes[..asked], is_finished)
+    invariant every at in 0..done { chart.moves.has(unfinished[at]) }
+    invariant chart.rule.has_steps_of(is_finished, step), chart.rule.is_scored_by(score)
+    decreases max(limit, 0) - done
+
+    for number in asked..chart.states.outcomes.size {
+      invariant done <= unfinished.size <= max(limit, 0)
+      invariant are_unfinished(unfinished, chart.states.outcomes[..number], is_finished)
+      invariant every at in 0..done { chart.moves.has(unfinished[at]) }
+
+      if is_finished(chart.states.outcome_of(number)) { continue }
+      if unfinished.size >= limit { fail TooManyStates { limit } }
+      unfinished.push(number)
+    }
+
+    asked = chart.states.outcomes.size
+    number = unfinished.get(done) else break
+    state = copy chart.states.outcome_of(number)
+    chart.add_step(number, step(state), score(state))
+    done += 1
   }
 
-  if earliest(trapped.map(number => copy survey.states.outcome_of(number))) is some(state) {
-    fail MayNeverEnd { chance: stops.probability(number => trapped.has(number)), state }
+  prove every number, state in chart.states.outcomes {
+    chart.moves.has(number) or is_finished(state) returns true
   }
 
-  Played {
-    endings: stops.map(number => copy survey.states.outcome_of(number)),
-    mean_total: Fraction.of_big(whole.score, total),
-  }
+  prove chart.is_complete()
+  proof reached_states_are_charted(chart)
+  chart
 }
 
-// The states that have been reached so far, and the numbers of the unfinished ones.
-type Survey<T: Outcome> { states: Numbering<T>, unfinished: List<Int>, limit: Int }
+fn Chart.new(start: Distribution<T>) -> Chart<T> {
+  claim result.rule.start == start, result.rule.steps.is_empty()
 
-// Returns a draw from `next` as a move, and notes the states that are new.
-fn Survey.move_to<T: Outcome, E>(
-  edit self,
-  next: Distribution<T>,
-  score: Int,
-  is_finished: fn(T) -> Bool fails E,
-) -> Move fails E | TooManyStates {
+  var states = Numbering<T>()
+  first = move_to(start, 0, edit states)
+  Chart { states, first, moves: Map(), rule: proof_only(Rule<T> { start, steps: [] }) }
+}
+
+fn Chart.add_step(edit self, number: Int, next: Distribution<T>, score: Int) {
+  proved require 0 <= number < @states.outcomes.size
+
+  spec before = old self
+  spec taken = Step<T> { state: before.states.outcomes[number], next, score }
+  claim before.states.outcomes.is_prefix_of(@states.outcomes)
+  claim every other: Int {
+    @moves.has(other) == (other == number or before.moves.has(other))
+  }
+
+  claim @rule.start == before.rule.start, identical(@rule.steps, before.rule.steps + [taken])
+
+  @moves[number] = move_to(next, score, edit @states)
+  @rule = proof_only(Rule<T> { start: @rule.start, steps: @rule.steps + [taken] })
+  proof draws_stay(@first, @rule.start, 0, before.states.outcomes, @states.outcomes)
+  proof steps_stay(before.moves, before.rule.steps, taken, before.states.outcomes, @states.outcomes)
+  proof traces_stay(before.states.outcomes, before.rule, number, taken, @states.outcomes)
+}
+
+// Returns a draw from `next` as a move, and numbers the states that are new.
+fn move_to<T: Outcome>(next: Distribution<T>, score: Int, edit states: Numbering<T>) -> Move {
+  spec known = old states.outcomes
+  claim known.is_prefix_of(states.outcomes), is_draw(result, next, score, states.outcomes)
+  claim every at in known.size..states.outcomes.size { can_give(next, states.outcomes[at]) }
+
   var move = Move { weights: Map(), score: next.total.to_integer().mul_int(score) }
-  for entry in next.entries {
-    move.add_weight(@reach(entry.outcome, is_finished), entry.weight)
+  for at, entry in next.entries {
+    invariant known.is_prefix_of(states.outcomes)
+    invariant every added in known.size..states.outcomes.size {
+      can_give(next, states.outcomes[added])
+    }
+
+    invariant has_entries(move, next.entries[..at], score * next.total.value(), states.outcomes)
+
+    spec earlier = move
+    spec fewer = states.outcomes
+    number = states.find(entry.outcome) else states.add(entry.outcome)
+    move.add_weight(number, entry.weight)
+    proof one_more_entry(earlier, move, next, at, number, score, fewer, states.outcomes)
   }
 
   move
 }
 
-// Returns a state's number.
-fn Survey.reach<T: Outcome, E>(edit self, state: T, is_finished: fn(T) -> Bool fails E) -> Int
-    fails E | TooManyStates {
-  if @states.find(state) is some(number) { return number }
-  if is_finished(state) { return @states.add(state) }
-  if @unfinished.size >= @limit { fail TooManyStates { limit: @limit } }
-  number = @states.add(state)
-  @unfinished.push(number)
-  number
+pub fn Chart.play(self) -> Played<T> fails MayNeverEnd<T> {
+  claim if @is_complete() and succeeds {
+    @rule.has_endings(result.endings)
+      and @rule.has_mean_total(result.mean_total)
+      and @rule.always_ends()
+  }
+
+  claim if @is_complete() and fails refusal { @rule.has_refusal(refusal) }
+
+  trapped = network.trapped_states(@moves)
+  proof if @is_complete() { traps_are_endless(self, trapped) }
+
+  // Stopping at the trapped states too gives the chance of reaching one.
+  whole = @play_until(trapped)
+  if @earliest(trapped) is some(state) {
+    refusal = MayNeverEnd { chance: whole.chance_of(trapped), state }
+    proof if @is_complete() { refusal_is_true(self, trapped, whole, refusal) }
+    fail refusal
+  }
+
+  played = Played { endings: @odds_of(whole), mean_total: whole.mean_score() }
+  proof if @is_complete() { endings_are_right(self, trapped, whole, played.endings) }
+  proof if @is_complete() { mean_total_is_right(self, trapped, whole, played.mean_total) }
+  played
 }
 
-fn earliest<T: Outcome>(states: [T]) -> T? {
-  var first = try states.first()
-  for state in states {
-    if state.is_before(first) { first = state }
+// Returns one move that goes from the start until a state is finished or trapped.
+fn Chart.play_until(self, trapped: Set<Int>) -> Move {
+  claim @is_played_by(result, trapped)
+
+  open = @moves.filter((number, _) => not trapped.has(number))
+  prove every from: Int, to: Int {
+    if leads(open, from, to) { leads(@moves, from, to) }
+  }
+
+  prove every values: Values {
+    if all_balance(@moves, values) { all_balance(open, values) }
+  }
+
+  network.play_out(@first, open)
+}
+
+// Returns the odds of the state that a move goes to.
+fn Chart.odds_of(self, move: Move) -> Distribution<T> {
+  claim has_odds_of_move(result, move, @states.outcomes)
+
+  var entries = List<Entry<T>>()
+  for number, weight in move.weights {
+    entries.push(Entry { outcome: @states.outcome_of(number), weight })
+  }
+
+  spec listed = entries
+  odds = Distribution.of_entries(entries) catch _ { panic("play stops somewhere") }
+  proof entries_have_odds_of_move(odds, listed, move, @states.outcomes)
+  odds
+}
+
+// Returns the one of these states that's first in the ordering.
+fn Chart.earliest(self, numbers: Set<Int>) -> T? {
+  claim (result is none) == numbers.is_empty()
+  claim if result is some(state) { is_earliest(state, numbers, @states.outcomes) }
+
+  var first: T? = none
+  for number in numbers {
+    invariant (first is none) == every other in numbers { _rest.has(other) }
+    invariant if first is some(best) {
+      any other in numbers { @states.outcomes.get(other) == best }
+    }
+
+    invariant if first is some(best) and is_totally_ordered<T>() {
+      every other in numbers {
+        _rest.has(other) or @states.outcomes.get(other) is some(seen) and not seen.is_before(best)
+      }
+    }
+
+    state = @states.outcome_of(number)
+    if first is some(best) and not state.is_before(best) { continue }
+    first = state
   }
 
   first

@@ -94,6 +94,37 @@ pub fn any_expectation<T: Outcome + Key>(start: Distribution<T>, score: Table<T,
   start.expectation(value => score.call(value))
 }
 
+pub data Rule<T: Outcome + Key> {
+  is_finished: Table<T, Bool>,
+  step: Table<T, Distribution<T>>,
+  score: Table<T, Int>,
+}
+
+pub fn any_endings<T: Outcome + Key>(
+  start: Distribution<T>,
+  rule: Rule<T>,
+  limit: Int,
+) -> Distribution<T> {
+  require limit >= 0
+
+  start.endings(state => rule.is_finished.call(state), state => rule.step.call(state), limit)
+}
+
+pub fn any_mean_total<T: Outcome + Key>(
+  start: Distribution<T>,
+  rule: Rule<T>,
+  limit: Int,
+) -> Fraction {
+  require limit >= 0
+
+  start.mean_total(
+    state => rule.is_finished.call(state),
+    state => rule.step.call(state),
+    state => rule.score.call(state),
+    limit,
+  )
+}
+
 // An overflow is never missed, and a sum whose every total fits is never refused.
 
 pub fn add_two_draws(left: Distribution<Int>, right: Distribution<Int>) -> Distribution<Int> {
