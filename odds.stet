@@ -10,7 +10,7 @@ must only panic explicitly
 import big { Integer, Nat }
 import ./divisors { exact_quotient, lcm }
 import ./fraction
-import ./outcome
+import ./outcome { is_totally_ordered }
 import ./play
 import ./proofs/mixtures
 import ./proofs/sums
@@ -381,8 +381,18 @@ pub fn Distribution.endings<T: Outcome, E>(
     }
   }
 
-  play.explore(self, is_finished, step, _ => 0, limit).play().endings
+  claim if is_totally_ordered<T>() and fails TooManyStates(_) {
+    any rule: Rule<T> { rule.exceeds(self, is_finished, step, limit) }
+  }
+
+  claim if fails and not (fails TooManyStates(_)) and not (fails MayNeverEnd(_)) {
+    any rule: Rule<T> { rule.meets_failure(self, is_finished, step, no_score) }
+  }
+
+  play.explore(self, is_finished, step, no_score, limit).play().endings
 }
+
+fn no_score<T: Outcome>(_state: T) -> Int { 0 }
 
 // Plays as `endings` does, and returns the mean total of a score. Each step adds the score of the
 // state that it leaves, so a score of 1 gives the mean length of a game.
@@ -409,6 +419,14 @@ pub fn Distribution.mean_total<T: Outcome, E>(
         and rule.is_scored_by(score)
         and rule.has_refusal(refusal)
     }
+  }
+
+  claim if is_totally_ordered<T>() and fails TooManyStates(_) {
+    any rule: Rule<T> { rule.exceeds(self, is_finished, step, limit) }
+  }
+
+  claim if fails and not (fails TooManyStates(_)) and not (fails MayNeverEnd(_)) {
+    any rule: Rule<T> { rule.meets_failure(self, is_finished, step, score) }
   }
 
   play.explore(self, is_finished, step, score, limit).play().mean_total

@@ -10,7 +10,7 @@ import ./numbering { Numbering }
 import ./odds { Distribution, MayNeverEnd, TooManyStates }
 import ./outcome { Outcome, is_totally_ordered }
 import ./proofs/mixtures
-import ./rules { Guess, Rule, Step, can_give }
+import ./rules { Guess, Path, Rule, Step, can_give }
 import ./weights { Entry, total_weight, weight_of, weighted_sum }
 
 pub data Played<T: Outcome> { endings: Distribution<T>, mean_total: Fraction }
@@ -41,6 +41,14 @@ pub fn explore<T: Outcome, E>(
       and result.rule.is_scored_by(score)
   }
 
+  claim if is_totally_ordered<T>() and fails TooManyStates(_) {
+    any rule: Rule<T> { rule.exceeds(start, is_finished, step, limit) }
+  }
+
+  claim if fails and not (fails TooManyStates(_)) {
+    any rule: Rule<T> { rule.meets_failure(start, is_finished, step, score) }
+  }
+
   var chart = Chart(start), unfinished = List<Int>(), asked = 0, done = 0
   loop {
     invariant 0 <= done <= unfinished.size <= max(limit, 0),
@@ -51,13 +59,23 @@ pub fn explore<T: Outcome, E>(
     invariant chart.rule.has_steps_of(is_finished, step), chart.rule.is_scored_by(score)
     decreases max(limit, 0) - done
 
+    proof traced_states_are_reached(chart.states.outcomes, chart.rule)
     for number in asked..chart.states.outcomes.size {
       invariant done <= unfinished.size <= max(limit, 0)
       invariant are_unfinished(unfinished, chart.states.outcomes[..number], is_finished)
       invariant every at in 0..done { chart.moves.has(unfinished[at]) }
 
       if is_finished(chart.states.outcome_of(number)) { continue }
-      if unfinished.size >= limit { fail TooManyStates { limit } }
+      if unfinished.size >= limit {
+        spec listed = states_at(unfinished + [number], chart.states.outcomes)
+        prove every state in listed.states {
+          chart.rule.can_reach(state) and is_finished(state) returns false
+        }
+
+        prove if is_totally_ordered<T>() { chart.rule.exceeds(start, is_finished, step, limit) }
+        fail TooManyStates { limit }
+      }
+
       unfinished.push(number)
     }
 
@@ -121,7 +139,7 @@ fn move_to<T: Outcome>(next: Distribution<T>, score: Int, edit states: Numbering
 
     spec earlier = move
     spec fewer = states.outcomes
-    number = states.find(entry.outcome) else states.add(entry.outcome)
+    number = states.number_of(entry.outcome)
     move.add_weight(number, entry.weight)
     proof one_more_entry(earlier, move, next, at, number, score, fewer, states.outcomes)
   }

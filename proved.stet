@@ -94,7 +94,7 @@ pub fn any_expectation<T: Outcome + Key>(start: Distribution<T>, score: Table<T,
   start.expectation(value => score.call(value))
 }
 
-pub data Rule<T: Outcome + Key> {
+pub data Game<T: Outcome + Key> {
   is_finished: Table<T, Bool>,
   step: Table<T, Distribution<T>>,
   score: Table<T, Int>,
@@ -102,25 +102,37 @@ pub data Rule<T: Outcome + Key> {
 
 pub fn any_endings<T: Outcome + Key>(
   start: Distribution<T>,
-  rule: Rule<T>,
+  game: Game<T>,
   limit: Int,
 ) -> Distribution<T> {
   require limit >= 0
+  claim if fails Failure(problem) {
+    any state: T {
+      game.is_finished.call(state) fails problem or game.step.call(state) fails problem
+    }
+  }
 
-  start.endings(state => rule.is_finished.call(state), state => rule.step.call(state), limit)
+  start.endings(state => game.is_finished.call(state), state => game.step.call(state), limit)
 }
 
 pub fn any_mean_total<T: Outcome + Key>(
   start: Distribution<T>,
-  rule: Rule<T>,
+  game: Game<T>,
   limit: Int,
 ) -> Fraction {
   require limit >= 0
+  claim if fails Failure(problem) {
+    any state: T {
+      game.is_finished.call(state) fails problem
+        or game.step.call(state) fails problem
+        or game.score.call(state) fails problem
+    }
+  }
 
   start.mean_total(
-    state => rule.is_finished.call(state),
-    state => rule.step.call(state),
-    state => rule.score.call(state),
+    state => game.is_finished.call(state),
+    state => game.step.call(state),
+    state => game.score.call(state),
     limit,
   )
 }

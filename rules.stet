@@ -2,6 +2,7 @@
 
 part proofs/rules
 
+import ./numbering { are_distinct }
 import ./odds { Distribution, Fraction, MayNeverEnd, Outcome }
 import ./outcome { is_totally_ordered }
 import ./weights { weighted_sum }
@@ -41,6 +42,36 @@ pub spec fn Rule.has_steps_of<T: Outcome, E>(
 
 pub spec fn Rule.is_scored_by<T: Outcome, E>(self, score: fn(T) -> Int fails E) -> Bool {
   every taken in @steps { score(taken.state) returns points and points == taken.score }
+}
+
+// Whether the steps so far already reach more distinct unfinished states than the limit.
+pub spec fn Rule.exceeds<T: Outcome, E>(
+  self,
+  start: Distribution<T>,
+  is_finished: fn(T) -> Bool fails E,
+  step: fn(T) -> Distribution<T> fails E,
+  limit: Int,
+) -> Bool {
+  @start == start and @has_steps_of(is_finished, step) and any listed: Path<T> {
+    listed.states.size > limit
+      and are_distinct(listed.states)
+      and every state in listed.states { @can_reach(state) and is_finished(state) returns false }
+  }
+}
+
+// Whether the steps so far reach a state on which one of the user's functions fails.
+pub spec fn Rule.meets_failure<T: Outcome, E>(
+  self,
+  start: Distribution<T>,
+  is_finished: fn(T) -> Bool fails E,
+  step: fn(T) -> Distribution<T> fails E,
+  score: fn(T) -> Int fails E,
+) -> Bool {
+  @start == start and @has_steps_of(is_finished, step) and any state: T {
+    @can_reach(state)
+      and ((is_finished(state) fails _)
+        or is_finished(state) returns false and ((step(state) fails _) or (score(state) fails _)))
+  }
 }
 
 pub spec fn Rule.is_unfinished(self, state: T) -> Bool {

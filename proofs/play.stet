@@ -8,13 +8,36 @@ spec fn are_unfinished<T: Outcome, E>(
   states: [T],
   is_finished: fn(T) -> Bool fails E,
 ) -> Bool {
-  (every number in numbers {
-    0 <= number < states.size and is_finished(states[number]) returns false
-  }) and every number, state in states { numbers.has(number) or is_finished(state) returns true }
+  is_rising(numbers)
+    and (every number in numbers {
+      0 <= number < states.size and is_finished(states[number]) returns false
+    })
+    and every number, state in states { numbers.has(number) or is_finished(state) returns true }
+}
+
+spec fn is_rising(numbers: [Int]) -> Bool {
+  every j in 0..numbers.size {
+    every i in 0..j { numbers[i] < numbers[j] }
+  }
+}
+
+spec fn states_at<T: Outcome>(numbers: [Int], states: [T]) -> Path<T> {
+  require every number in numbers { 0 <= number < states.size }
+  claim result.states.size == numbers.size,
+    every at, number in numbers { identical(result.states[at], states[number]) }
+  claim if is_rising(numbers) and numbering.are_distinct(states) {
+    numbering.are_distinct(result.states)
+  }
+
+  Path<T> { states: numbers.map(number => states[number]) }
 }
 
 spec fn agree<T: Outcome>(values: Values, guess: Guess<T>, states: [T]) -> Bool {
   every number, state in states { values.at(number) == guess.of(state) }
+}
+
+spec fn goes_to<T: Outcome>(move: Move, state: T, states: [T]) -> Bool {
+  any target in 0..states.size { states[target] == state and move.weights.has(target) }
 }
 
 // Whether a move has just these entries, with numbers in place of their states.
@@ -25,9 +48,7 @@ spec fn has_entries<T: Outcome>(move: Move, entries: [Entry<T>], score: Int, sta
         0 <= target < states.size and any entry in entries { entry.outcome == states[target] }
       }
     })
-    and (every entry in entries {
-      any target, state in states { state == entry.outcome and move.weights.has(target) }
-    })
+    and (every entry in entries { goes_to(move, entry.outcome, states) })
     and every values: Values, guess: Guess<T> {
       if agree(values, guess, states) {
         move.worth(values)
@@ -178,6 +199,12 @@ proof fn one_more_entry<T: Outcome>(
   claim has_entries(move, next.entries[..at + 1], points * next.total.value(), more)
 
   entries_stay(earlier, next.entries[..at], points * next.total.value(), states, more)
+  prove every state: T {
+    if goes_to(earlier, state, more) { goes_to(move, state, more) }
+  }
+
+  prove goes_to(move, more[number], more)
+  prove every entry in next.entries[..at] { goes_to(move, entry.outcome, more) }
 }
 
 // Whether `whole` does what all the moves do, and stops only at finished or trapped states.
