@@ -66,6 +66,7 @@ pub fn play_out(take start: Move, take moves: Map<Int, Move>) -> Move {
   // A state is queued again whenever its cost may have changed, and its older places are skipped.
   var queue = Heap.of(network.moves.map((state, _) => (network.cost(state), state)), is_cheaper)
   while not network.moves.is_empty() {
+    decreases (network.moves.size, queue.size)
     invariant network.is_linked()
     invariant every from: Int, to: Int {
       if leads(network.moves, from, to) { is_target(first, given, to) }
@@ -131,7 +132,7 @@ fn Network.cost(self, state: Int) -> F64 {
 // Sends every move that led to a state on by `onward`. Returns the states that were next to it.
 fn Network.bypass(edit self, state: Int, onward: Move) -> List<Int> {
   proved require @is_linked(), not @moves.has(state), not onward.weights.has(state)
-  claim @is_linked(), have_same_states(@moves, old @moves)
+  claim @is_linked(), have_same_states(@moves, old @moves), @moves.size == old @moves.size
   claim every from: Int, to: Int {
     if leads(@moves, from, to) {
       to != state and (leads(old @moves, from, to) or onward.weights.has(to))
@@ -151,7 +152,7 @@ fn Network.bypass(edit self, state: Int, onward: Move) -> List<Int> {
   }
 
   for source in sources {
-    invariant have_same_states(@moves, before.moves)
+    invariant have_same_states(@moves, before.moves), @moves.size == before.moves.size
     invariant every from: Int, to: Int {
       if leads(@moves, from, to) {
         from != to

@@ -382,3 +382,12 @@ pub fn observing_is_safe<T: Outcome + Key>(
   _ = start.expectation(value => score.call(value)) catch _ {}
   _ = start.probabilities()
 }
+
+// Playing comes to an end too, even if the rule has infinitely many states.
+pub fn playing_ends<T: Outcome + Key>(start: Distribution<T>, game: Game<T>, limit: Int) {
+  require limit >= 0
+  claim terminates
+
+  _ = any_endings(start, game, limit) catch _ {}
+  _ = any_mean_total(start, game, limit) catch _ {}
+}
