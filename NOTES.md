@@ -1,7 +1,7 @@
 # Notes
 
 ## Open questions
-None.
+- The ticket expects games of thousands of states. That takes well under a second if play goes forward or along one line, but a walk in all directions on a board of 2,500 squares takes 90 s. Solving modulo a prime and then lifting the answer should be much faster there, at the price of a second, larger solver. Does the owner have games that tangled? README.md gives the sizes.
 
 ## Rules that must always hold
 1. My odds total exactly one, and every outcome that's listed can happen.

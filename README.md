@@ -32,11 +32,68 @@ demo/main.stet is a longer program, which balances an attack in a board game and
 | `given(condition)` | The odds once a condition is known to hold. It fails with `Impossible` if it can't. |
 | `probability(condition)` | The chance of a condition, as a `Fraction`. |
 | `expectation(score)` | The mean of an Int score, as a `Fraction`. |
+| `endings(is_finished, step, limit)` | The odds of the state in which play stops, when a rule is played to its end. |
+| `mean_total(is_finished, step, score, limit)` | The mean total of an Int score over a whole game, as a `Fraction`. |
 | `probabilities()` | Each outcome, in order, with its `Fraction`. `entries` and `total` have the weights. |
 
 If a function that you pass fails, the call fails in the same way. So `add_ints` reports a sum that's too large as `Overflow`, where `(a, b) => a + b` would panic.
 
 A `Fraction` has a `numerator` and a `denominator` of any size, from the `big` library. It has `==` and `compare`, `Fraction(7, 2)` makes one, and `to_ints()` gives both parts or fails with `Overflow`.
+
+## Playing a rule to its end
+Start from a distribution of states, say which states are finished, and give the odds of the next state from one that isn't. Play stops at the first finished state, and may come back to the others any number of times.
+
+```stet
+import games/odds { Distribution, MayNeverEnd, TooManyStates, add_ints }
+
+// In craps a state is the point that the shooter needs, or one of these.
+const first_roll = 0
+const won = -1
+const lost = -2
+
+fn is_finished(state: Int) -> Bool { state == won or state == lost }
+
+fn shoot(state: Int) -> Distribution<Int> {
+  Distribution.uniform([1, 2, 3, 4, 5, 6]).sum_of(2, 0, add_ints).map(total => {
+    if state != first_roll {
+      return if total == state { won } else if total == 7 { lost } else { state }
+    }
+
+    match total {
+      7 | 11 => won
+      2 | 3 | 12 => lost
+      else => total
+    }
+  })
+}
+
+fn main() {
+  start = Distribution.certain(first_roll)
+  endings = start.endings(is_finished, shoot, limit: 7)
+  Console.print("{endings.probability(state => state == won)}")  // 244/495
+  Console.print("{start.mean_total(is_finished, shoot, _ => 1, limit: 7)}")  // 557/165
+
+  _ = start.endings(is_finished, shoot, limit: 6) catch TooManyStates(refusal) {
+    Console.print("{refusal}")  // more than 6 unfinished states can be reached
+  }
+
+  // In this game a loser stays at the table forever.
+  stuck = Distribution.certain(lost)
+  _ = start.endings(
+    state => state == won,
+    state => if state == lost { stuck } else { shoot(state) },
+    limit: 8,
+  ) catch MayNeverEnd(refusal) {
+    Console.print("{refusal.chance} from {refusal.state}")  // 251/495 from -2
+  }
+}
+```
+
+Each step adds the score of the state that it leaves, on every visit, so a score of 1 gives the mean length of a game. Your step and score are called once for each unfinished state that can be reached, and your condition once for each state that can be. Both calls can fail in two more ways:
+- `TooManyStates`, if more distinct unfinished states can be reached than `limit`. That's how a rule with infinitely many states comes back. A negative limit panics.
+- `MayNeverEnd`, if a state can be reached from which no finished state can be. It has the exact `chance` of never ending, and the first such `state` in your ordering. It's only reported if nothing else went wrong.
+
+`MayNeverEnd` holds one of your states, so it prints if they do, and one function can't pass it on for two types of state. If a function plays games of two types, `catch MayNeverEnd(refusal)` from one of them.
 
 ## Your own outcomes
 The built-in integers, `big`'s Integer, Bool, Char, Text, fractions and distributions are outcomes already, and so are optionals, pairs, triples and lists of outcomes. Give any other type an ordering:
@@ -54,11 +111,11 @@ pub Allele is Outcome {
 A type that you didn't declare, such as F64, `Nat`, a Set, an array or a longer tuple, has to go in a record of your own first.
 
 The ordering has to work as `<` does, and is then called *valid*. Only neighboring outcomes are checked, so some mistakes are reported and others aren't:
-- If it leaves out a part, as `<` or `<=` on a card's rank does, a call that meets two unequal outcomes that tie panics. A NaN ties with every number.
+- If it leaves out a part, as `<` or `<=` on a card's rank does, a call that meets two unequal outcomes or states that tie panics. A NaN ties with every number.
 - If it goes in a circle, as "beats" does in rock, paper, scissors, that may go unnoticed.
 - So may an ordering that tells equal outcomes apart, as comparing a Set's `keys()` does unless you sort them.
 
-When a mistake goes unnoticed, the probability of any condition is still exact. But an outcome may be listed twice, with a part of its chance each time, and `==` may miss that two distributions have the same odds.
+When a mistake goes unnoticed, the probability of any condition is still exact. But an outcome may be listed twice, with a part of its chance each time, and `==` may miss that two distributions have the same odds. In play, a state may count more than once toward the limit, and the endless state that's named may not be the first.
 
 A distribution of optionals can't be printed, but its `probabilities()` can.
 
@@ -67,30 +124,52 @@ A distribution of optionals can't be printed, but its `probabilities()` can.
 
 `chain` holds all of its branches in memory at once. 4,000 branches of 4,000 outcomes take 750 MB, where `combine` takes under 15 MB, so use that if the draws are independent.
 
+The time that `endings` and `mean_total` take depends on how tangled the ways back to a state are, more than on the number of states. These times leave out your own step, and are for each call:
+
+| Game | Unfinished states | Time |
+|-|-|-|
+| One that never goes back, such as a fight of 60 against 60 | 3,600 | 15 ms |
+| A fight of 300 against 300 | 90,000 | 0.5 s |
+| A fight of 1,000 against 1,000 | 1,000,000 | 10 s and 500 MB |
+| One that goes back along one line, such as a biased walk | 1,000, or 100,000 | 10 ms, or 2 s |
+| A fight in which one side can heal | 3,600 | 0.5 s |
+| Snakes and ladders, with a jump from every sixth square | 1,000, or 2,000 | 0.6 s, or 25 s |
+| A walk in all four directions on a square board | 900, or 2,500 | 2 s, or 90 s |
+| Each state leads to the next, and to two at random | 500, or 1,500 | 1 s, or 80 s |
+
+So a hundred thousand states are practical if play only goes forward or along one line, and about a thousand if it can wander anywhere. The size of the answer counts too: 3,000 endings whose weights have 6,000 digits take about 10 s. Refusing a rule at a limit of a million takes 3 s and 500 MB.
+
 ## What's proved
 - Every distribution's probabilities total exactly one, each listed outcome can happen, and the weights are in lowest terms. So is every fraction, and two fractions compare equal exactly when their values are the same.
 - `certain`, `uniform`, `weighted`, `of_entries`, `map`, `chain`, `combine`, `sum_of` and `given` give each outcome its exact probability. `probability`, `probabilities` and `expectation` give the exact fraction.
+- `endings` lists only finished states that can be reached. Its odds, the fraction from `mean_total` and the chance of never ending are exact, in this sense: take any fractions, one for each state, that are right at the states where play stops or is trapped, and that taking the first step by hand leaves unchanged. The answer is their mean over the starting states.
+- Play only has an answer if its unfinished states fit in the limit, your functions succeed on all the states that can be reached, and a finished state can be reached from each of those. `MayNeverEnd` meets the first two conditions too, and names a state that can be reached and from which no finished state can be. So play that ends with probability one is never refused as endless.
+- If the ordering is valid, that state is the first such one, and `TooManyStates` means that more unfinished states than the limit can be reached. Any other failure in play is one of your functions' own, and only comes if one fails on a state that it may see.
+- `endings` and `mean_total` always end, even if the rule has infinitely many states.
 - Weights and conditions are refused in just the cases above, and with the right failure. A negative weight's position is that of the first one.
-- If your function fails on an outcome that can happen, so does the call, with one of that function's failures. Apart from an impossible condition, the call fails in no other case.
+- In the other calls, if your function fails on an outcome that can happen, so does the call, with one of that function's failures. Apart from an impossible condition, the call fails in no other case.
 - `add_ints` and `to_ints` give the exact answer if it fits, and fail if it doesn't. So `combine` and `sum_of` with `add_ints` fail exactly when a total that can happen doesn't fit in an Int.
 - If the ordering is valid, or only leaves out a part, as one by a card's rank does, each outcome is listed once, and two distributions compare equal exactly when their odds are the same.
 - If the orderings are valid, chaining from or into a certain outcome adds nothing, and the two ways to group a chain give the same distribution whenever both succeed.
-- If the orderings are valid, each call in the table ends, and doesn't panic.
+- If the orderings are valid, each call in the first table ends, and all but `endings` and `mean_total` are proved not to panic.
 - The orderings of the integers, Bool, Char and Text are valid. So are those of optionals, pairs, triples, lists and distributions, if those of their parts are. The ordering of fractions is valid for any three whose comparisons don't run out of memory.
 
-The claims about one call are on its function, and the rest are in proved.stet.
+The claims about one call are on its function, and the rest are in proved.stet. rules.stet defines the terms of those about play.
 
 ### Where the proofs stop
-- They're for an arbitrary outcome type, with each of your functions given as an arbitrary table of results and failures. That leaves out a function that has effects, and a function or an ordering that panics or never returns.
+- They're for an arbitrary outcome type, with each of your functions given as an arbitrary table of results and failures. That leaves out a function that has effects or passes on the refusal of another game, and a function or an ordering that panics or never returns.
 - They take equal outcomes to be identical. That leaves out a type that holds a float, a Set or a Map, or has its own `equals`.
-- They don't rule out running out of memory, or out of stack where `big` multiplies or divides, and they rely on the claims of `big` and std. A negative number of draws panics before the call begins.
+- They don't rule out running out of memory, or out of stack where `big` multiplies or divides, and they rely on the claims of `big` and std. A negative number of draws or a negative limit panics before the call begins.
 - Nothing proves that your own ordering is valid. That each outcome comes before the next, without a tie, is checked on every call.
 
 ### What's only tested
 - Printing, and the text of each failure.
-- Speed. test/reducing_speed.stet times how long lowest terms take.
+- Speed. test/reducing_speed.stet times how long lowest terms take, and test/large_games.stet times play.
+- That `endings` and `mean_total` don't panic.
+- That their answers from different starting states obey the first-step rule among themselves, and that every finished state that can be reached is listed. Both follow from what's proved, since the true odds are such fractions, but that last step isn't checked by the prover.
+- That your functions see no other states in play, and see each only once.
 - Which way the orderings go, such as that none comes first.
 - That regrouping a chain doesn't change whether it fails.
 - Outcomes that hold a float, a Set or a Map or have their own `equals`, and a function that has an effect. test/awkward_outcomes.sh runs one small program with those, and checks that its author could release it.
 
-Most of the tests compare the package with a model that counts equally likely tickets, for Ints and for other types of outcome.
+Most of the tests compare the package with a model that counts equally likely tickets, for Ints and for other types of outcome. Those of play compare it with Cramer's rule on generated games.

@@ -1,5 +1,5 @@
 #!/bin/sh
-# Adds the package to a new project, and checks that the README's example prints what its comments
+# Adds the package to a new project, and checks that the README's examples print what their comments
 # say.
 set -eu
 
@@ -11,7 +11,11 @@ cd "$work/user"
 stet add "$package" games/odds
 rm -f src/*.tests
 
-awk '/^```stet/ { on = 1; next } /^```/ { exit } on' "$package/README.md" > src/main.stet
-sed -n 's|.*Console.print.*  // ||p' src/main.stet > "$work/expected"
-test -s "$work/expected"
-stet run src/main.stet | diff "$work/expected" -
+# The first two samples are whole programs.
+for sample in 1 2; do
+  awk -v wanted=$sample '/^```/ { on = /^```stet/ && ++seen == wanted; next } on' \
+    "$package/README.md" > src/main.stet
+  sed -n 's|.*Console.print.*  // ||p' src/main.stet > "$work/expected"
+  test -s "$work/expected"
+  stet run src/main.stet | diff "$work/expected" -
+done
