@@ -5,7 +5,6 @@ part proofs/moves
 import big { Integer, Nat }
 import ./divisors { divides, exact_quotient, gcd }
 import ./fraction { Fraction }
-import ./proofs/mixtures
 import ./weights { Entry }
 
 // Play goes to each target with a chance of its weight over the total of the weights. The mean
@@ -46,15 +45,6 @@ pub fn Move.chance_of(self, states: Set<Int>) -> Fraction {
   prove sum.value() == @weights.entry_list()
     .sum(entry => if states.has(entry.key) { entry.value.value() } else { 0 })
   proof worth_of_some(@weights.entry_list(), states)
-  prove every values: Values {
-    if @balances(the_start, values) and values.per_point == 0 and every target, _ in @weights {
-      values.at(target) == if states.has(target) { values.denominator } else { 0 }
-    } {
-      sum.value() * values.denominator == values.of_start * @mass()
-    }
-  } by {
-    prove worth_of(@weights.entry_list(), values) == values.denominator * sum.value()
-  }
 
   @per_weight(sum.to_integer())
 }
@@ -75,23 +65,7 @@ fn Move.per_weight(self, amount: Integer) -> Fraction {
 
   total = @total()
   if total.is_zero() { panic("play stops somewhere") }
-  ratio = Fraction.of_big(amount, total)
-  prove every values: Values {
-    if amount.value() * values.denominator == values.of_start * @mass() {
-      ratio.is_ratio(values.of_start, values.denominator)
-    }
-  } by {
-    mixtures.ratios_are_transitive(
-      ratio.numerator.value(),
-      ratio.denominator.value(),
-      amount.value(),
-      @mass(),
-      values.of_start,
-      values.denominator,
-    )
-  }
-
-  ratio
+  Fraction.of_big(amount, total)
 }
 
 // Wherever this move would stop at `state`, makes it carry on with `onward`.
@@ -115,6 +89,8 @@ pub fn Move.pass_through(edit self, state: Int, onward: Move) {
   if common.is_zero() { panic("a target has some weight") }
   proof divisors.gcd_divides_both(arriving.value(), total.value())
   (scale, share) = (exact_quotient(total, common), exact_quotient(arriving, common))
+
+  // Once it's scaled, the weight that arrives can be split exactly as `onward` is.
   prove scale.value() * arriving.value() == share.value() * total.value()
 
   // A move can have thousands of targets, so the others are only touched if the total has to grow.
@@ -126,7 +102,6 @@ pub fn Move.pass_through(edit self, state: Int, onward: Move) {
   prove every values: Values, from: Int {
     if before.balances(from, values) and onward.balances(state, values) { @balances(from, values) }
   } by {
-    prove before.worth(values) == rest.worth(values) + arriving.value() * values.at(state)
     prove before.mass() == rest.mass() + arriving.value()
     substitution_balances(
       rest.worth(values),
@@ -190,6 +165,7 @@ fn Move.reduce(edit self) {
 
   claim every target: Int { @weights.has(target) == (old @weights).has(target) }
 
+  // Only the weights of these entries matter.
   var parts = @weights.map((target, weight) => Entry { outcome: target, weight })
   parts.push(Entry { outcome: 0, weight: @score.magnitude })
   if parts.all(part => part.weight.is_zero()) { return }

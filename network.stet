@@ -67,6 +67,8 @@ pub fn play_out(take start: Move, take moves: Map<Int, Move>) -> Move {
   var queue = Heap.of(network.moves.map((state, _) => (network.cost(state), state)), is_cheaper)
   while not network.moves.is_empty() {
     decreases (network.moves.size, queue.size)
+
+    // No move is missed when a state is taken out, so nothing leads there afterward.
     invariant network.is_linked()
     invariant every from: Int, to: Int {
       if leads(network.moves, from, to) { is_target(first, given, to) }

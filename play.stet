@@ -49,6 +49,8 @@ pub fn explore<T: Outcome, E>(
     any rule: Rule<T> { rule.meets_failure(start, is_finished, step, score) }
   }
 
+  // Each pass asks which of the new states are finished, and takes the step from one that isn't. So
+  // the search stops as soon as it has met too many, however wide the steps are.
   var chart = Chart(start), unfinished = List<Int>(), asked = 0, done = 0
   loop {
     invariant 0 <= done <= unfinished.size <= max(limit, 0),

@@ -96,10 +96,6 @@ proof fn entries_stay<T: Outcome>(
 ) {
   require has_entries(move, entries, score, states), states.is_prefix_of(more)
   claim has_entries(move, entries, score, more)
-
-  prove every values: Values, guess: Guess<T> {
-    if agree(values, guess, more) { agree(values, guess, states) }
-  }
 }
 
 proof fn draws_stay<T: Outcome>(
@@ -147,12 +143,6 @@ proof fn traces_stay<T: Outcome>(
 
   spec longer = Rule<T> { start: rule.start, steps: rule.steps + [taken] }
   claim are_traced(more, longer)
-
-  prove every from: T, to: T {
-    if rule.can_step(from, to) { longer.can_step(from, to) }
-  }
-
-  prove every at in states.size..more.size { longer.can_step(more[number], more[at]) }
 }
 
 proof fn traced_states_are_reached<T: Outcome>(states: [T], rule: Rule<T>) {
@@ -198,13 +188,16 @@ proof fn one_more_entry<T: Outcome>(
 
   claim has_entries(move, next.entries[..at + 1], points * next.total.value(), more)
 
+  // The earlier entries keep their targets, and the new one has `number`.
   entries_stay(earlier, next.entries[..at], points * next.total.value(), states, more)
+
+  // No target is lost.
   prove every state: T {
     if goes_to(earlier, state, more) { goes_to(move, state, more) }
   }
 
+  // This names the new entry's target.
   prove goes_to(move, more[number], more)
-  prove every entry in next.entries[..at] { goes_to(move, entry.outcome, more) }
 }
 
 // Whether `whole` does what all the moves do, and stops only at finished or trapped states.
@@ -321,19 +314,6 @@ proof fn entries_have_odds_of_move<T: Outcome>(
   }
 }
 
-proof fn draw_has_targets<T: Outcome>(move: Move, next: Distribution<T>, points: Int, states: [T]) {
-  require is_draw(move, next, points, states)
-  claim every to: Int {
-    if move.weights.has(to) { 0 <= to < states.size and can_give(next, states[to]) }
-  }
-
-  claim every state: T {
-    if can_give(next, state) {
-      any to in 0..states.size { states[to] == state and move.weights.has(to) }
-    }
-  }
-}
-
 proof fn moves_are_steps<T: Outcome>(chart: Chart<T>) {
   spec states = chart.states.outcomes
   claim every from: Int, to: Int {
@@ -346,19 +326,6 @@ proof fn moves_are_steps<T: Outcome>(chart: Chart<T>) {
 
   claim every target: Int {
     if is_target(chart.first, chart.moves, target) { 0 <= target < states.size }
-  }
-
-  draw_has_targets(chart.first, chart.rule.start, 0, states)
-  prove every _, move in chart.moves {
-    every step in chart.rule.steps {
-      if is_draw(move, step.next, step.score, states) {
-        every to: Int {
-          if move.weights.has(to) { 0 <= to < states.size and can_give(step.next, states[to]) }
-        }
-      }
-    }
-  } by {
-    draw_has_targets(move, step.next, step.score, states)
   }
 }
 
@@ -374,12 +341,6 @@ proof fn steps_are_moves<T: Outcome>(chart: Chart<T>, from: Int, state: T) {
     prove every step in chart.rule.steps {
       if step.state == states[from] and is_draw(move, step.next, step.score, states) {
         any to in 0..states.size { states[to] == state and leads(chart.moves, from, to) }
-      }
-    } by {
-      prove can_give(step.next, state)
-      draw_has_targets(move, step.next, step.score, states)
-      prove every to in 0..states.size {
-        if move.weights.has(to) { leads(chart.moves, from, to) }
       }
     }
   }
@@ -401,10 +362,6 @@ proof fn reached_states_are_charted<T: Outcome>(chart: Chart<T>) {
   }
 
   rules.stays_within(chart.rule, states)
-  draw_has_targets(chart.first, chart.rule.start, 0, states)
-  prove every entry in chart.rule.start.entries { states.has(entry.outcome) } by {
-    prove can_give(chart.rule.start, entry.outcome)
-  }
 
   traced_states_are_reached(states, chart.rule)
 }
@@ -443,7 +400,6 @@ proof fn traps_are_endless<T: Outcome>(chart: Chart<T>, trapped: Set<Int>) {
   trap_is_endless(chart, trapped.keys())
   endless = Region { states: endless_numbers(states, chart.rule) }
   endless_states_are_trap(chart, endless.states)
-  prove every number in endless.states { trapped.has(number) }
   prove chart.has_traps(trapped)
   reached_states_are_charted(chart)
   prove every state in states {
@@ -460,7 +416,6 @@ proof fn trap_is_endless<T: Outcome>(chart: Chart<T>, trap: [Int]) {
     0 <= number < states.size and chart.rule.is_endless(states[number])
   }
 
-  prove every number in trap { 0 <= number < states.size }
   region = trap.map(number => states[number])
   prove every state in region { chart.rule.is_unfinished(state) }
   prove every number in trap { region.has(states[number]) }
@@ -490,9 +445,6 @@ proof fn endless_states_are_trap<T: Outcome>(chart: Chart<T>, endless: [Int]) {
   claim is_trap(chart.moves, endless)
 
   moves_are_steps(chart)
-  prove every number in endless { chart.moves.has(number) } by {
-    rules.endless_states_stay_so(chart.rule, states[number], states[number])
-  }
 
   prove every from: Int, to: Int {
     if endless.has(from) and leads(chart.moves, from, to) { endless.has(to) }
@@ -524,10 +476,6 @@ proof fn draw_balances<T: Outcome>(
   require is_draw(move, next, points, states), agree(values, guess, states)
   require guess.has_mean(next, values.at(from) - points * values.per_point)
   claim move.balances(from, values)
-
-  prove move.worth(values)
-    == weighted_sum(next.entries, state => guess.of(state))
-      + points * next.total.value() * values.per_point
 }
 
 // A guess that obeys the rule's equations also obeys that of the one move that's left.
@@ -555,8 +503,6 @@ proof fn guess_balances<T: Outcome>(
   } by {
     draw_balances(move, number, step.next, step.score, states, values, guess)
   }
-
-  prove all_balance(chart.moves, values)
 }
 
 proof fn stops_are_final<T: Outcome>(chart: Chart<T>, trapped: Set<Int>, whole: Move) {
