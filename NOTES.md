@@ -1,7 +1,8 @@
 # Notes
 
 ## Open questions
-- The ticket expects games of thousands of states. That takes well under a second if play goes forward or along one line, but a walk in all directions on a board of 2,500 squares takes 90 s. Solving modulo a prime and then lifting the answer should be much faster there, at the price of a second, larger solver. Does the owner have games that tangled? README.md gives the sizes.
+- How should a figure read if it doesn't fit its places, as 2/3 never does? Every case in the ticket fits, and SPEC.md and rule 2 say that nothing is ever rounded. But any fraction has to be readable in the places asked for, so I took those words to be about the odds and means themselves, which stay exact. Only the text is rounded, to the nearest, and nothing marks that it was. Does the owner want a mark, or halves to go to the even digit?
+- May a reading hide a small chance, or not add up? Today a chance of 1/1000 is `0%` with no places, 999/1000 is `100%`, and three thirds are `33%` each. Writing `<1%` would leave the ticket's form, and forcing a total of 100% would make equal chances read differently.
 
 ## Rules that must always hold
 1. My odds total exactly one, and every outcome that's listed can happen.
@@ -17,13 +18,14 @@
 11. The endings are all finished states that can happen, and total exactly one. Nothing is rounded, or cut off after some number of rounds, and a total never overflows.
 12. Play that ends with probability one is never refused as endless. Any other play is refused, however small its chance of never ending.
 13. My step and my score only see unfinished states that can be reached, and my condition only sees states that can be reached.
+14. I can read any fraction as a decimal or a percentage, and any distribution as percentages, however large or small its numbers.
 
 ## Other rules
 - An outcome that's listed more than once gets the sum of its weights. One whose weight is zero is left out, and the user's functions never see it.
 - A negative weight is refused even if the same outcome's other weights would cover it. The failure has the position of the first one, counting from 0.
 - A sum is added from left to right, starting from `zero`, so the addition needn't be associative or commutative. The sum of no draws is `zero` for certain.
 - If a function would fail on several outcomes, the call passes on one of those failures. Regrouping a chain may change which.
-- A negative number of draws, a negative limit on states, or a denominator that isn't positive, is the caller's mistake, and panics.
+- A negative number of draws or of places, a negative limit on states, or a denominator that isn't positive, is the caller's mistake, and panics.
 - Outcomes are equal if `==` says so. The ordering never makes two unequal outcomes merge.
 - Two unequal outcomes tie if neither is before the other, or if both are. An ordering that works as `<=` does is accepted for as long as it ties none.
 - None comes before every value, and tuples and lists are ordered as words are in a dictionary.
@@ -33,3 +35,6 @@
 - If there are too many states and a function would also fail, either may be reported.
 - The condition, the step and the score are each called at most once for a state, however often play returns to it.
 - Two unequal states that tie in the ordering panic, as outcomes do, even if no one step gives both.
+- A figure has just the places that were asked for, and no point if that's none. It has at least one digit before the point, and no commas or exponent. A percentage ends with %, and may be below 0% or above 100%.
+- A figure is the nearest one to the exact fraction, and a half goes away from zero. A negative figure has a minus sign, and one that rounds to zero has none.
+- A distribution's percentages are each rounded alone. Its outcomes print as usual, even if they're fractions or distributions.
