@@ -136,8 +136,9 @@ The time that `endings` and `mean_total` take depends on how tangled the ways ba
 | Snakes and ladders, with a jump from every sixth square | 1,000, or 2,000 | 0.6 s, or 25 s |
 | A walk in all four directions on a square board | 900, or 2,500 | 2 s, or 90 s |
 | Each state leads to the next, and to two at random | 500, or 1,500 | 1 s, or 80 s |
+| Each state leads to all the others, as in genetic drift among 50 or 100 copies of a gene | 49, or 99 | 1 s, or 50 to 60 s |
 
-So a hundred thousand states are practical if play only goes forward or along one line, and about a thousand if it can wander anywhere. The size of the answer counts too: 3,000 endings whose weights have 6,000 digits take about 10 s. Refusing a rule at a limit of a million takes 3 s and 500 MB.
+So a hundred thousand states are practical if play only goes forward or along one line, and about a thousand if it can wander anywhere but each state leads to only a few others. If each leads to all the others, the limit is about a hundred. The size of the answer counts too: 3,000 endings whose weights have 6,000 digits take about 10 s. Refusing a rule at a limit of a million takes 3 s and 500 MB.
 
 ## What's proved
 - Every distribution's probabilities total exactly one, each listed outcome can happen, and the weights are in lowest terms. So is every fraction, and two fractions compare equal exactly when their values are the same.
