@@ -2,6 +2,7 @@
 
 import big { Integer, Nat }
 import ./divisors { exact_quotient, gcd, gcd_of }
+import ./figures { nearest_figure }
 
 // A fraction of any size. It's in lowest terms, so `==` compares values.
 pub type Fraction { pub readonly numerator: Integer, pub readonly denominator: Nat }
@@ -70,6 +71,17 @@ pub fn Fraction.to_ints(self) -> (Int, Int) fails Overflow {
   numerator = @numerator.to_int() else fail Overflow {}
   denominator = @denominator.to_integer().to_int() else fail Overflow {}
   (numerator, denominator)
+}
+
+// Returns text such as 3.50, with `places` digits after the point. It's the nearest such figure,
+// and a half goes away from zero.
+pub fn Fraction.as_decimal(self, places: Size) -> Text {
+  nearest_figure(@numerator, @denominator, places)
+}
+
+// Returns text such as 59.04%, which is rounded as `as_decimal` is.
+pub fn Fraction.as_percentage(self, places: Size) -> Text {
+  "{nearest_figure(@numerator.mul_int(100), @denominator, places)}%"
 }
 
 // Whether this fraction is exactly `numerator` over `denominator`.

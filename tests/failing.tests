@@ -40,6 +40,17 @@ test "a negative number of draws is the caller's mistake" {
   }
 }
 
+test "a negative number of places is the caller's mistake" {
+  sim.allow_panics(2)
+  places = each(-1, -2, Int.min_value())
+  half = Fraction(1, 2)
+  expect tasks.isolated(() => half.as_decimal(places)) fails tasks.StopReport { reason: :panic, .. }
+  expect tasks.isolated(() => half.as_percentage(places)) fails tasks.StopReport {
+    reason: :panic,
+    ..,
+  }
+}
+
 test "a negative limit on states is the caller's mistake" {
   sim.allow_panics(2)
   limit = each(-1, Int.min_value())

@@ -1,0 +1,99 @@
+import big { Integer, Nat }
+import odds { Distribution, Fraction, add_ints }
+
+test "a mean reads as a decimal" {
+  expect Fraction(7, 2).as_decimal(1) == "3.5"
+  expect Fraction(7, 2).as_decimal(3) == "3.500"
+  expect Fraction(-3, 4).as_decimal(2) == "-0.75"
+  expect Fraction(1, 200).as_decimal(3) == "0.005"
+  expect Fraction(0).as_decimal(2) == "0.00"
+  expect Fraction(250_000).as_decimal(0) == "250000"
+}
+
+test "a chance reads as a percentage" {
+  expect Fraction(369, 625).as_percentage(2) == "59.04%"
+  expect Fraction(19, 32).as_percentage(3) == "59.375%"
+  expect Fraction(1).as_percentage(0) == "100%"
+  expect Fraction(0).as_percentage(1) == "0.0%"
+  expect Fraction(7, 2).as_percentage(0) == "350%"
+  expect Fraction(-1, 8).as_percentage(1) == "-12.5%"
+}
+
+test "a large number keeps all of its digits" {
+  large = Fraction.of_big(Integer.from_int(Int.max_value()).mul_int(3), Nat.from_u64(2))
+  expect "{large}" == "27670116110564327421/2"
+  expect large.as_decimal(1) == "13835058055282163710.5"
+  expect large.as_percentage(0) == "1383505805528216371050%"
+}
+
+test "a tiny chance can be read to its last place" {
+  heads = Distribution.uniform([0, 1]).sum_of(70, 0, add_ints)
+  expect heads.probability(count => count == 70).as_decimal(70)
+    == "0.0000000000000000000008470329472543003390683225006796419620513916015625"
+}
+
+test "a figure that doesn't fit its places is the nearest that does" {
+  expect Fraction(1, 3).as_decimal(2) == "0.33"
+  expect Fraction(-2, 3).as_decimal(2) == "-0.67"
+  expect Fraction(5, 54).as_percentage(2) == "9.26%"
+  expect Fraction(-9999, 1000).as_decimal(2) == "-10.00"
+  expect Fraction(1, 1000).as_percentage(0) == "0%"
+  expect Fraction(999, 1000).as_percentage(0) == "100%"
+}
+
+test "a half goes away from zero, and anything less doesn't" {
+  expect [-5, -1, 1, 3, 5].map(n => Fraction(n, 2).as_decimal(0)) == ["-3", "-1", "1", "2", "3"]
+  expect Fraction(1, 8).as_percentage(0) == "13%"
+
+  whole = Nat.from_u64(10).pow(60)
+  just_under = Fraction.of_big(whole.to_integer().sub_int(1), whole.shl(3))
+  expect just_under.as_percentage(0) == "12%"
+}
+
+test "a figure that rounds to zero has no sign" {
+  expect Fraction(-1, 1000).as_decimal(2) == "0.00"
+  expect Fraction(-1, 1000).as_percentage(0) == "0%"
+}
+
+type Places = Int where 0 <= it <= 40
+
+// A slow model, which divides a digit at a time as on paper, and then carries if it has to.
+fn long_division(numerator: Int, denominator: Int, places: Int) -> Text {
+  var whole = numerator.abs() / denominator, left = numerator.abs() % denominator
+  var digits = List<Int>()
+  for _ in 0..places {
+    digits.push(left * 10 / denominator)
+    left = left * 10 % denominator
+  }
+
+  var carry = if 2 * left >= denominator { 1 } else { 0 }
+  for at in reverse 0..places {
+    sum = digits[at] + carry
+    digits[at] = sum % 10
+    carry = sum / 10
+  }
+
+  whole += carry
+  is_zero = whole == 0 and digits.all(digit => digit == 0)
+  sign = if numerator < 0 and not is_zero { "-" } else { "" }
+  point = if places > 0 { "." } else { "" }
+  "{sign}{whole}{point}{digits.map(digit => "{digit}").join("")}"
+}
+
+fn reads_as_on_paper(numerator: Int, denominator: Int, places: Places) -> Bool {
+  fraction = Fraction(numerator, denominator)
+  fraction.as_decimal(places) == long_division(numerator, denominator, places)
+    and fraction.as_percentage(places) == "{long_division(100 * numerator, denominator, places)}%"
+}
+
+test "a fraction reads as long division gives it" (numerator: i32, below: u32, places: Places) {
+  expect reads_as_on_paper(numerator, Int(below) + 1, places)
+}
+
+test "so does each small fraction, where halves are common" {
+  for numerator in -40..=40 {
+    for denominator in 1..=40 {
+      for places in 0..=2 { expect reads_as_on_paper(numerator, denominator, places) }
+    }
+  }
+}
