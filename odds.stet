@@ -43,10 +43,18 @@ pub Distribution<T: Outcome> is Outcome {
 
 // A distribution prints as {1: 1/4, 2: 3/4}.
 Distribution<T: Outcome + Shown> is Shown {
-  fn text(self) -> Text {
-    parts = @probabilities().map(((value, probability)) => "{value}: {probability}")
-    "\{{parts.join(", ")}}"
-  }
+  fn text(self) -> Text { @laid_out(probability => "{probability}") }
+}
+
+// Returns text such as {1: 25.0%, 2: 75.0%}. Each percentage is rounded alone, so they may not
+// total 100%.
+pub fn Distribution.as_percentages<T: Outcome + Shown>(self, places: Size) -> Text {
+  @laid_out(probability => probability.as_percentage(places))
+}
+
+fn Distribution.laid_out<T: Outcome + Shown>(self, write: fn(Fraction) -> Text) -> Text {
+  parts = @probabilities().map(((value, probability)) => "{value}: {write(probability)}")
+  "\{{parts.join(", ")}}"
 }
 
 // Why some weights don't make a distribution. `negative` has the position of the first such weight.

@@ -41,11 +41,16 @@ test "a negative number of draws is the caller's mistake" {
 }
 
 test "a negative number of places is the caller's mistake" {
-  sim.allow_panics(2)
+  sim.allow_panics(3)
   places = each(-1, -2, Int.min_value())
   half = Fraction(1, 2)
   expect tasks.isolated(() => half.as_decimal(places)) fails tasks.StopReport { reason: :panic, .. }
   expect tasks.isolated(() => half.as_percentage(places)) fails tasks.StopReport {
+    reason: :panic,
+    ..,
+  }
+
+  expect tasks.isolated(() => die(6).as_percentages(places)) fails tasks.StopReport {
     reason: :panic,
     ..,
   }

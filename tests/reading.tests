@@ -1,5 +1,6 @@
 import big { Integer, Nat }
 import odds { Distribution, Fraction, add_ints }
+import ./model { Recipe, die }
 
 test "a mean reads as a decimal" {
   expect Fraction(7, 2).as_decimal(1) == "3.5"
@@ -55,6 +56,28 @@ test "a figure that rounds to zero has no sign" {
   expect Fraction(-1, 1000).as_percentage(0) == "0%"
 }
 
+test "a child of two carriers reads as percentages, and still prints as fractions" {
+  faulty_alleles = Distribution.uniform([0, 1]).sum_of(2, 0, add_ints)
+  expect faulty_alleles.as_percentages(0) == "\{0: 25%, 1: 50%, 2: 25%}"
+  expect "{faulty_alleles}" == "\{0: 1/4, 1: 1/2, 2: 1/4}"
+}
+
+test "each of a distribution's percentages has the same places" {
+  expect die(4).sum_of(2, 0, add_ints).as_percentages(2)
+    == "\{2: 6.25%, 3: 12.50%, 4: 18.75%, 5: 25.00%, 6: 18.75%, 7: 12.50%, 8: 6.25%}"
+  expect Distribution.certain(5).as_percentages(2) == "\{5: 100.00%}"
+}
+
+test "equal chances read alike, and a tiny one is still listed" {
+  expect die(3).as_percentages(0) == "\{1: 33%, 2: 33%, 3: 33%}"
+  expect Distribution.weighted([(1, 1), (2, 999)]).as_percentages(0) == "\{1: 0%, 2: 100%}"
+}
+
+test "outcomes that are fractions or distributions print as usual" {
+  expect die(2).map(n => Fraction(n, 3)).as_percentages(0) == "\{1/3: 50%, 2/3: 50%}"
+  expect Distribution.certain(die(2)).as_percentages(0) == "\{\{1: 1/2, 2: 1/2}: 100%}"
+}
+
 type Places = Int where 0 <= it <= 40
 
 // A slow model, which divides a digit at a time as on paper, and then carries if it has to.
@@ -96,4 +119,13 @@ test "so does each small fraction, where halves are common" {
       for places in 0..=2 { expect reads_as_on_paper(numerator, denominator, places) }
     }
   }
+}
+
+test "a distribution reads as the shares of its tickets" (recipe: Recipe, places: Places) {
+  tickets = recipe.tickets().sorted()
+  shares = tickets.chunks_by(ticket => ticket).map(run => {
+    "{run[0]}: {long_division(100 * run.size, tickets.size, places)}%"
+  })
+
+  expect recipe.distribution().as_percentages(places) == "\{{shares.join(", ")}}"
 }
