@@ -40,6 +40,32 @@ If a function that you pass fails, the call fails in the same way. So `add_ints`
 
 A `Fraction` has a `numerator` and a `denominator` of any size, from the `big` library. It has `==` and `compare`, `Fraction(7, 2)` makes one, and `to_ints()` gives both parts or fails with `Overflow`.
 
+## Reading an answer
+Give a number of decimal places, from 0 up, to get the text of a fraction as a decimal or a percentage, or of a distribution as percentages. The numbers can be of any size.
+
+```stet
+import games/odds { Distribution, Fraction, add_ints }
+
+fn main() {
+  Console.print(Fraction(369, 625).as_percentage(2))  // 59.04%
+  Console.print(Fraction(19, 32).as_percentage(3))  // 59.375%
+
+  die = Distribution.uniform([1, 2, 3, 4, 5, 6])
+  Console.print(die.expectation(roll => roll).as_decimal(1))  // 3.5
+
+  // The number of faulty alleles in a child of two carriers.
+  child = Distribution.uniform([0, 1]).sum_of(2, 0, add_ints)
+  Console.print(child.as_percentages(0))  // {0: 25%, 1: 50%, 2: 25%}
+  Console.print("{child}")  // {0: 1/4, 1: 1/2, 2: 1/4}
+
+  // This chance doesn't fit in two places, so its text is rounded.
+  high = die.probability(roll => roll >= 3)
+  Console.print("{high} is about {high.as_percentage(2)}")  // 2/3 is about 66.67%
+}
+```
+
+The odds stay exact, but the text is the nearest figure with that many places. A half goes away from zero, and a figure that rounds to zero has no minus sign. So with too few places, something that can happen may read as 0%, and something that isn't certain as 100%. A distribution's percentages are each rounded alone, and may not total 100%. A negative number of places panics.
+
 ## Playing a rule to its end
 Start from a distribution of states, say which states are finished, and give the odds of the next state from one that isn't. Play stops at the first finished state, and may come back to the others any number of times.
 
@@ -117,12 +143,14 @@ The ordering has to work as `<` does, and is then called *valid*. Only neighbori
 
 When a mistake goes unnoticed, the probability of any condition is still exact. But an outcome may be listed twice, with a part of its chance each time, and `==` may miss that two distributions have the same odds. In play, a state may count more than once toward the limit, and the endless state that's named may not be the first.
 
-A distribution of optionals can't be printed, but its `probabilities()` can.
+A distribution of optionals can't be printed or read with `as_percentages`, but its `probabilities()` can be printed, and each of those fractions can be read.
 
 ## Speed
 `combine`, and each draw of `sum_of`, visits every pair of outcomes. Summing 100 dice takes about 10 ms, and 1,000 dice, whose total weight has 779 digits, about 1.5 s. Weights grow with each draw, so twice as many draws, or a chain that's twice as long, can take eight times as long. 2,000 flips of a 63% coin take about 2.5 s.
 
 `chain` holds all of its branches in memory at once. 4,000 branches of 4,000 outcomes take 750 MB, where `combine` takes under 15 MB, so use that if the draws are independent.
+
+Reading a fraction with thousands of digits takes a few milliseconds at most, and a million places take 0.3 s. `as_percentages` takes about as long as printing does, which is 0.3 s for the sum of 1,000 dice.
 
 The time that `endings` and `mean_total` take depends on how tangled the ways back to a state are, more than on the number of states. These times leave out your own step, and are for each call:
 
@@ -165,7 +193,7 @@ The claims about one call are on its function, and the rest are in proved.stet. 
 
 ### What's only tested
 - Printing, and the text of each failure.
-- Speed. test/reducing_speed.stet times how long lowest terms take, and test/large_games.stet times play.
+- Speed. test/reducing_speed.stet times how long lowest terms take, test/large_games.stet times play, and test/long_figures.stet times reading.
 - That `endings` and `mean_total` don't panic.
 - That their answers from different starting states obey the first-step rule among themselves, and that every finished state that can be reached is listed. Both follow from what's proved, since the true odds are such fractions, but that last step isn't checked by the prover.
 - That your functions see no other states in play, and see each only once.

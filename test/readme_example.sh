@@ -11,8 +11,8 @@ cd "$work/user"
 stet add "$package" games/odds
 rm -f src/*.tests
 
-# The first two samples are whole programs.
-for sample in 1 2; do
+# The first three samples are whole programs.
+for sample in 1 2 3; do
   awk -v wanted=$sample '/^```/ { on = /^```stet/ && ++seen == wanted; next } on' \
     "$package/README.md" > src/main.stet
   sed -n 's|.*Console.print.*  // ||p' src/main.stet > "$work/expected"
