@@ -175,6 +175,7 @@ So a hundred thousand states are practical if play only goes forward or along on
 - Play only has an answer if its unfinished states fit in the limit, your functions succeed on all the states that can be reached, and a finished state can be reached from each of those. `MayNeverEnd` meets the first two conditions too, and names a state that can be reached and from which no finished state can be. So play that ends with probability one is never refused as endless.
 - If the ordering is valid, that state is the first such one, and `TooManyStates` means that more unfinished states than the limit can be reached. Any other failure in play is one of your functions' own, and only comes if one fails on a state that it may see.
 - `endings` and `mean_total` always end, even if the rule has infinitely many states.
+- `as_decimal` and `as_percentage` give the text of the nearest figure with the places that you asked for, where a half goes away from zero. So a figure that fits is exact, a better chance never reads as a worse one, and no chance reads below 0% or above 100%. Both calls end, and don't panic.
 - Weights and conditions are refused in just the cases above, and with the right failure. A negative weight's position is that of the first one.
 - In the other calls, if your function fails on an outcome that can happen, so does the call, with one of that function's failures. Apart from an impossible condition, the call fails in no other case.
 - `add_ints` and `to_ints` give the exact answer if it fits, and fail if it doesn't. So `combine` and `sum_of` with `add_ints` fail exactly when a total that can happen doesn't fit in an Int.
@@ -183,16 +184,17 @@ So a hundred thousand states are practical if play only goes forward or along on
 - If the orderings are valid, each call in the first table ends, and all but `endings` and `mean_total` are proved not to panic.
 - The orderings of the integers, Bool, Char and Text are valid. So are those of optionals, pairs, triples, lists and distributions, if those of their parts are. The ordering of fractions is valid for any three whose comparisons don't run out of memory.
 
-The claims about one call are on its function, and the rest are in proved.stet. rules.stet defines the terms of those about play.
+The claims about one call are on its function, and the rest are in proved.stet. rules.stet defines the terms of those about play, and figures.stet of those about reading.
 
 ### Where the proofs stop
 - They're for an arbitrary outcome type, with each of your functions given as an arbitrary table of results and failures. That leaves out a function that has effects or passes on the refusal of another game, and a function or an ordering that panics or never returns.
 - They take equal outcomes to be identical. That leaves out a type that holds a float, a Set or a Map, or has its own `equals`.
-- They don't rule out running out of memory, or out of stack where `big` multiplies or divides, and they rely on the claims of `big` and std. A negative number of draws or a negative limit panics before the call begins.
+- They don't rule out running out of memory, or out of stack where `big` multiplies or divides, and they rely on the claims of `big` and std. A negative number of draws or of places, or a negative limit, panics before the call begins.
 - Nothing proves that your own ordering is valid. That each outcome comes before the next, without a tie, is checked on every call.
 
 ### What's only tested
 - Printing, and the text of each failure.
+- That `as_percentages` puts each outcome beside its percentage. It's only proved to end without a panic, and only for outcomes that are Ints.
 - Speed. test/reducing_speed.stet times how long lowest terms take, test/large_games.stet times play, and test/long_figures.stet times reading.
 - That `endings` and `mean_total` don't panic.
 - That their answers from different starting states obey the first-step rule among themselves, and that every finished state that can be reached is listed. Both follow from what's proved, since the true odds are such fractions, but that last step isn't checked by the prover.
@@ -201,4 +203,4 @@ The claims about one call are on its function, and the rest are in proved.stet. 
 - That regrouping a chain doesn't change whether it fails.
 - Outcomes that hold a float, a Set or a Map or have their own `equals`, and a function that has an effect. test/awkward_outcomes.sh runs one small program with those, and checks that its author could release it.
 
-Most of the tests compare the package with a model that counts equally likely tickets, for Ints and for other types of outcome. Those of play compare it with Cramer's rule on generated games.
+Most of the tests compare the package with a model that counts equally likely tickets, for Ints and for other types of outcome. Those of play compare it with Cramer's rule on generated games, and those of reading with long division.

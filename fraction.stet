@@ -2,7 +2,7 @@
 
 import big { Integer, Nat }
 import ./divisors { exact_quotient, gcd, gcd_of }
-import ./figures { nearest_figure }
+import ./figures { nearest_figure, units_in, written }
 
 // A fraction of any size. It's in lowest terms, so `==` compares values.
 pub type Fraction { pub readonly numerator: Integer, pub readonly denominator: Nat }
@@ -76,17 +76,26 @@ pub fn Fraction.to_ints(self) -> (Int, Int) fails Overflow {
 // Returns text such as 3.50, with `places` digits after the point. It's the nearest such figure,
 // and a half goes away from zero.
 pub fn Fraction.as_decimal(self, places: Size) -> Text {
+  claim result.bytes == written(units_in(@numerator.value(), @denominator.value(), places), places)
+
   nearest_figure(@numerator, @denominator, places)
 }
 
 // Returns text such as 59.04%, which is rounded as `as_decimal` is.
 pub fn Fraction.as_percentage(self, places: Size) -> Text {
+  claim result.bytes == written(@percent_units(places), places) + ['%']
+
   "{nearest_figure(@numerator.mul_int(100), @denominator, places)}%"
 }
 
 // Whether this fraction is exactly `numerator` over `denominator`.
 pub spec fn Fraction.is_ratio(self, numerator: Int, denominator: Int) -> Bool {
   @numerator.value() * denominator == numerator * @denominator.value()
+}
+
+// How many units of the last place this fraction comes to as a percentage.
+pub spec fn Fraction.percent_units(self, places: Int) -> Int {
+  units_in(100 * @numerator.value(), @denominator.value(), places)
 }
 
 pub spec fn fits_int(n: Int) -> Bool { Int.min_value() <= n <= Int.max_value() }

@@ -7,6 +7,7 @@ part proofs/laws, proofs/overflow
 
 import big { Integer, Nat }
 import ./divisors
+import ./figures { written }
 import ./fraction { fits_int }
 import ./odds { Distribution, Entry, Fraction, Outcome, add_ints }
 import ./outcome { is_partially_ordered, is_totally_ordered, obey_order_laws }
@@ -149,6 +150,33 @@ pub fn add_many_draws(draw: Distribution<Int>, count: Size, zero: Int) -> Distri
   claim succeeds == every entry in draw.entries { fits_int(zero + count * entry.outcome) }
 
   checked_sum(draw, count, zero, add_ints)
+}
+
+// Rounding changes no figure that fits its places, however large it is.
+pub proof fn fitting_figures_are_exact(fraction: Fraction, units: Integer, places: Size) {
+  spec scale = Int(10).power(places)
+  spec exact = written(units.value(), places)
+  claim if fraction.is_ratio(units.value(), scale) { fraction.as_decimal(places).bytes == exact }
+  claim if fraction.is_ratio(units.value(), 100 * scale) {
+    fraction.as_percentage(places).bytes == exact + ['%']
+  }
+}
+
+// The better of two chances never reads as the worse, and neither reads below 0% or above 100%.
+pub proof fn chances_read_in_order(worse: Fraction, better: Fraction, places: Size) {
+  require worse.numerator.value() >= 0, better.numerator.value() <= better.denominator.value()
+  require worse.numerator.value() * better.denominator.value()
+    <= better.numerator.value() * worse.denominator.value()
+  claim 0 <= worse.percent_units(places) <= better.percent_units(places)
+  claim better.percent_units(places) <= 100 * Int(10).power(places)
+
+  scale = Int(10).power(places)
+  figures.nearest_keeps_order(
+    100 * worse.numerator.value() * scale,
+    worse.denominator.value(),
+    100 * better.numerator.value() * scale,
+    better.denominator.value(),
+  )
 }
 
 // Each of the package's own orderings works as `<` does, if those of its parts do.
@@ -381,6 +409,15 @@ pub fn observing_is_safe<T: Outcome + Key>(
   _ = start.probability(value => condition.call(value)) catch _ {}
   _ = start.expectation(value => score.call(value)) catch _ {}
   _ = start.probabilities()
+}
+
+pub fn reading_is_safe(fraction: Fraction, start: Distribution<Int>, places: Size) {
+  claim never panics except ["deep recursion"]
+  claim terminates
+
+  _ = fraction.as_decimal(places)
+  _ = fraction.as_percentage(places)
+  _ = start.as_percentages(places)
 }
 
 // Playing comes to an end too, even if the rule has infinitely many states.
