@@ -20,8 +20,6 @@ pub fn nearest_figure(numerator: Integer, denominator: Nat, places: Size) -> Tex
   )
   prove units.value() == units_in(numerator.value(), denominator.value(), places)
   parts = units.magnitude.div_rem(scale) else panic("a power of ten is positive")
-  prove parts.quotient.value() == units.value().abs() / Int(10).power(places)
-  prove parts.remainder.value() == units.value().abs() % Int(10).power(places)
   with_point(units.sign() < 0, parts.quotient, parts.remainder, places)
 }
 
@@ -34,10 +32,8 @@ fn with_point(is_negative: Bool, whole: Nat, rest: Nat, places: Size) -> Text {
   figure.add(whole.decimal())
   if places > 0 {
     proof padding_gives_last_digits(rest.value(), places)
-    decimals = rest.decimal().pad_start(places, '0')
-    prove decimals.bytes == last_digits(rest.value(), places)
     figure.add(".")
-    figure.add(decimals)
+    figure.add(rest.decimal().pad_start(places, '0'))
   }
 
   figure

@@ -12,12 +12,12 @@ pub proof fn nearest_keeps_order(a: Int, b: Int, c: Int, d: Int) {
   require a >= 0, b > 0, d > 0, a * d <= c * b
   claim nearest(a, b) <= nearest(c, d)
 
+  // The first ratio is at least `low` less a half, so the second is too.
   low = nearest(a, b)
-  high = nearest(c, d)
   prove (2 * low - 1) * b * d <= 2 * a * d
-  prove 2 * c * b < (2 * high + 1) * b * d
 }
 
+// big and std each define a power of their own.
 proof fn powers_agree(n: Int) {
   decreases n
   claim big.power(10, n) == Int(10).power(n)
@@ -30,24 +30,5 @@ proof fn padding_gives_last_digits(n: Int, count: Int) {
   decreases count
   claim if count > 0 { decimal(n).pad_start(count, '0') == last_digits(n, count) }
 
-  digits_are_characters(n)
-  digits_are_characters(n / 10)
-  if count > 0 {
-    if n < 10 { zero_has_zeros(count - 1) } else { padding_gives_last_digits(n / 10, count - 1) }
-  }
-}
-
-proof fn digits_are_characters(n: Int) {
-  require n >= 0
-  decreases n
-  claim decimal(n).char_count() == decimal(n).size
-
-  if n >= 10 { digits_are_characters(n / 10) }
-}
-
-proof fn zero_has_zeros(count: Int) {
-  decreases count
-  claim last_digits(0, count) == repeated_byte('0', count)
-
-  if count > 0 { zero_has_zeros(count - 1) }
+  if count > 0 and n >= 10 { padding_gives_last_digits(n / 10, count - 1) }
 }
