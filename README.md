@@ -169,25 +169,36 @@ The time that `endings` and `mean_total` take depends on how tangled the ways ba
 So a hundred thousand states are practical if play only goes forward or along one line, and about a thousand if it can wander anywhere but each state leads to only a few others. If each leads to all the others, the limit is about a hundred. The size of the answer counts too: 3,000 endings whose weights have 6,000 digits take about 10 s. Refusing a rule at a limit of a million takes 3 s and 500 MB.
 
 ## What's proved
-- Every distribution's probabilities total exactly one, each listed outcome can happen, and the weights are in lowest terms. So is every fraction, and two fractions compare equal exactly when their values are the same.
+The odds:
+- Every distribution's probabilities total exactly one, and each listed outcome can happen. Weights and fractions are in lowest terms, and two fractions compare equal exactly when their values are the same.
 - `certain`, `uniform`, `weighted`, `of_entries`, `map`, `chain`, `combine`, `sum_of` and `given` give each outcome its exact probability. `probability`, `probabilities` and `expectation` give the exact fraction.
-- `endings` lists only finished states that can be reached. Its odds, the fraction from `mean_total` and the chance of never ending are exact, in this sense: take any fractions, one for each state, that are right at the states where play stops or is trapped, and that taking the first step by hand leaves unchanged. The answer is their mean over the starting states.
-- Play only has an answer if its unfinished states fit in the limit, your functions succeed on all the states that can be reached, and a finished state can be reached from each of those. `MayNeverEnd` meets the first two conditions too, and names a state that can be reached and from which no finished state can be. So play that ends with probability one is never refused as endless.
-- If the ordering is valid, that state is the first such one, and `TooManyStates` means that more unfinished states than the limit can be reached. Any other failure in play is one of your functions' own, and only comes if one fails on a state that it may see.
-- `endings` and `mean_total` always end, even if the rule has infinitely many states.
-- `as_decimal` and `as_percentage` give the text of the nearest figure with the places that you asked for, where a half goes away from zero. So a figure that fits is exact, a better chance never reads as a worse one, and no chance reads below 0% or above 100%. Both calls end, and don't panic.
-- Weights and conditions are refused in just the cases above, and with the right failure. A negative weight's position is that of the first one.
-- In the other calls, if your function fails on an outcome that can happen, so does the call, with one of that function's failures. Apart from an impossible condition, the call fails in no other case.
-- `add_ints` and `to_ints` give the exact answer if it fits, and fail if it doesn't. So `combine` and `sum_of` with `add_ints` fail exactly when a total that can happen doesn't fit in an Int.
 - If the ordering is valid, or only leaves out a part, as one by a card's rank does, each outcome is listed once, and two distributions compare equal exactly when their odds are the same.
 - If the orderings are valid, chaining from or into a certain outcome adds nothing, and the two ways to group a chain give the same distribution whenever both succeed.
-- If the orderings are valid, each call in the first table ends, and all but `endings` and `mean_total` are proved not to panic.
 - The orderings of the integers, Bool, Char and Text are valid. So are those of optionals, pairs, triples, lists and distributions, if those of their parts are. The ordering of fractions is valid for any three whose comparisons don't run out of memory.
+
+Failures, in the calls other than `endings` and `mean_total`:
+- Weights are refused exactly when one is negative or none is positive. The failure says which, and has the position of the first negative weight.
+- If your function fails on an outcome that can happen, the call fails with one of that function's failures. Otherwise it succeeds, except that `given` fails with `Impossible` if no outcome meets the condition.
+- `add_ints` and `to_ints` give the exact answer if it fits, and fail if it doesn't. So `combine` and `sum_of` with `add_ints` fail exactly when a total that can happen doesn't fit in an Int.
+- If the orderings are valid, each of these calls in the first table ends, and doesn't panic.
+
+Playing a rule to its end:
+- The endings, the mean total and the chance of never ending are exact. That is, each agrees with any solution of the game's equations, which say that taking the first step by hand changes nothing.
+- `endings` lists only finished states that can be reached.
+- You only get an answer if the unfinished states fit in the limit, none of your functions fails on a state that it may see, and a finished state can be reached from wherever play can go.
+- You only get `MayNeverEnd` if the states fit and none of your functions fails. The state that it names can be reached, and no finished state can be reached from it. So play that ends with probability one is never refused as endless.
+- If the ordering is valid, that state is the first such one, and `TooManyStates` means that more unfinished states than the limit can be reached.
+- Any other failure is one of your functions' own, and only comes if one fails on a state that it may see.
+- Both calls end, however many states a finite rule has. That doesn't say how soon.
+
+Reading an answer:
+- `as_decimal` and `as_percentage` give the text of the nearest figure with the places that you asked for, where a half goes away from zero. So a figure that fits is exact, a better chance never reads as a worse one, and no chance reads below 0% or above 100%. Both calls end, and don't panic.
 
 The claims about one call are on its function, and the rest are in proved.stet. rules.stet defines the terms of those about play, and figures.stet of those about reading.
 
 ### Where the proofs stop
-- They're for an arbitrary outcome type, with each of your functions given as an arbitrary table of results and failures. That leaves out a function that has effects or passes on the refusal of another game, and a function or an ordering that panics or never returns.
+- They're for an arbitrary outcome type, with each of your functions given as an arbitrary finite table of results and failures. That leaves out a rule with infinitely many states, a function that has effects, and a function or an ordering that panics or never returns.
+- They leave out a function that passes on `Impossible`, `TooManyStates` or `MayNeverEnd` from a call of its own. That failure looks like the outer call's, but it's about the inner one, and so are its chance and its state.
 - They take equal outcomes to be identical. That leaves out a type that holds a float, a Set or a Map, or has its own `equals`.
 - They don't rule out running out of memory, or out of stack where `big` multiplies or divides, and they rely on the claims of `big` and std. A negative number of draws or of places, or a negative limit, panics before the call begins.
 - Nothing proves that your own ordering is valid. That each outcome comes before the next, without a tie, is checked on every call.
@@ -196,8 +207,8 @@ The claims about one call are on its function, and the rest are in proved.stet. 
 - Printing, and the text of each failure.
 - That `as_percentages` puts each outcome beside its percentage. It's only proved to end without a panic, and only for outcomes that are Ints.
 - Speed. test/reducing_speed.stet times how long lowest terms take, test/large_games.stet times play, and test/long_figures.stet times reading.
-- That `endings` and `mean_total` don't panic.
-- That their answers from different starting states obey the first-step rule among themselves, and that every finished state that can be reached is listed. Both follow from what's proved, since the true odds are such fractions, but that last step isn't checked by the prover.
+- That `endings` and `mean_total` don't panic, and that the limit stops a rule with infinitely many states.
+- That their answers from different starting states obey the first-step rule among themselves, and that every finished state that can be reached is listed. Both follow from what's proved, since the true odds solve the game's equations, but the prover doesn't check that they do.
 - That your functions see no other states in play, and see each only once.
 - Which way the orderings go, such as that none comes first.
 - That regrouping a chain doesn't change whether it fails.
