@@ -31,8 +31,12 @@ fn main() {
   ])
 
   check("a tiny fraction", "0.{"0".repeat(digits - 1)}1", () => tiny.as_decimal(digits))
-  check("a huge fraction", "-{"6".repeat(digits)}.67", () => huge.as_decimal(2))
+  check("a huge fraction", "-{"6".repeat(digits)}.66...", () => huge.as_decimal(2))
   check("every nine", "99.{"9".repeat(digits - 2)}%", () => nearly_one.as_percentage(digits - 2))
-  check("a long carry", "1.{"0".repeat(digits - 1)}", () => nearly_one.as_decimal(digits - 1))
-  check("a long shot", "\{0: 0.00%, 1: 100.00%}", () => long_shot.as_percentages(2))
+  check(
+    "all but one nine",
+    "0.{"9".repeat(digits - 1)}...",
+    () => nearly_one.as_decimal(digits - 1),
+  )
+  check("a long shot", "\{0: 0.00...%, 1: 99.99...%}", () => long_shot.as_percentages(2))
 }

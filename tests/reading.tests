@@ -33,27 +33,51 @@ test "a tiny chance can be read to its last place" {
     == "0.0000000000000000000008470329472543003390683225006796419620513916015625"
 }
 
-test "a figure that doesn't fit its places is the nearest that does" {
-  expect Fraction(1, 3).as_decimal(2) == "0.33"
-  expect Fraction(-2, 3).as_decimal(2) == "-0.67"
-  expect Fraction(5, 54).as_percentage(2) == "9.26%"
-  expect Fraction(-9999, 1000).as_decimal(2) == "-10.00"
-  expect Fraction(1, 1000).as_percentage(0) == "0%"
-  expect Fraction(999, 1000).as_percentage(0) == "100%"
+test "a decimal that doesn't fit its places has its true digits, and a mark" {
+  expect Fraction(1, 3).as_decimal(2) == "0.33..."
+  expect Fraction(33, 100).as_decimal(2) == "0.33"
+  expect Fraction(2, 3).as_decimal(2) == "0.66..."
+  expect Fraction(-2, 3).as_decimal(2) == "-0.66..."
+  expect Fraction(9999, 1000).as_decimal(2) == "9.99..."
+  expect Fraction(-9999, 1000).as_decimal(2) == "-9.99..."
+  expect [-5, -1, 1, 3, 5, 7].map(n => Fraction(n, 2).as_decimal(0))
+    == ["-2...", "-0...", "0...", "1...", "2...", "3..."]
 }
 
-test "a half goes away from zero, and anything less doesn't" {
-  expect [-5, -1, 1, 3, 5].map(n => Fraction(n, 2).as_decimal(0)) == ["-3", "-1", "1", "2", "3"]
-  expect Fraction(1, 8).as_percentage(0) == "13%"
+test "a percentage has its mark before the %" {
+  expect Fraction(19, 32).as_percentage(2) == "59.37...%"
+  expect Fraction(5, 54).as_percentage(2) == "9.25...%"
+  expect Fraction(1, 8).as_percentage(0) == "12...%"
+}
 
-  whole = Nat.from_u64(10).pow(60)
+test "six sixes don't read as impossible, nor their opposite as certain" {
+  expect Fraction(1, 46_656).as_percentage(2) == "0.00...%"
+  expect Fraction(1, 46_656).as_percentage(4) == "0.0021...%"
+  expect Fraction(46_655, 46_656).as_percentage(2) == "99.99...%"
+  expect Fraction(1).as_percentage(2) == "100.00%"
+  expect Fraction(1, 1000).as_percentage(0) == "0...%"
+  expect Fraction(999, 1000).as_percentage(0) == "99...%"
+}
+
+test "a figure is marked however far off its next digit is" {
+  whole = Nat.from_u64(10).pow(50)
+  just_over = Fraction.of_big(whole.shr(1).to_integer().add_int(1), whole)
+  expect just_over.as_decimal(2) == "0.50..."
+
   just_under = Fraction.of_big(whole.to_integer().sub_int(1), whole.shl(3))
-  expect just_under.as_percentage(0) == "12%"
+  expect just_under.as_percentage(1) == "12.4...%"
 }
 
-test "a figure that rounds to zero has no sign" {
-  expect Fraction(-1, 1000).as_decimal(2) == "0.00"
-  expect Fraction(-1, 1000).as_percentage(0) == "0%"
+test "a negative figure keeps its sign, even if its digits are all zeros" {
+  expect Fraction(-1, 1000).as_decimal(2) == "-0.00..."
+  expect Fraction(-1, 1000).as_percentage(0) == "-0...%"
+}
+
+test "each of a distribution's percentages has a mark if it needs one" {
+  expect Distribution.uniform([0, 1]).sum_of(3, 0, add_ints).as_percentages(0)
+    == "\{0: 12...%, 1: 37...%, 2: 37...%, 3: 12...%}"
+  expect Distribution.weighted([(0, 3), (1, 2), (2, 1)]).as_percentages(1)
+    == "\{0: 50.0%, 1: 33.3...%, 2: 16.6...%}"
 }
 
 test "a child of two carriers reads as percentages, and still prints as fractions" {
@@ -69,8 +93,8 @@ test "each of a distribution's percentages has the same places" {
 }
 
 test "equal chances read alike, and a tiny one is still listed" {
-  expect die(3).as_percentages(0) == "\{1: 33%, 2: 33%, 3: 33%}"
-  expect Distribution.weighted([(1, 1), (2, 999)]).as_percentages(0) == "\{1: 0%, 2: 100%}"
+  expect die(3).as_percentages(0) == "\{1: 33...%, 2: 33...%, 3: 33...%}"
+  expect Distribution.weighted([(1, 1), (2, 999)]).as_percentages(0) == "\{1: 0...%, 2: 99...%}"
 }
 
 test "outcomes that are fractions or distributions print as usual" {
