@@ -41,6 +41,15 @@ fn with_point(is_negative: Bool, whole: Nat, rest: Nat, places: Size) -> Text {
 
 // The claims are written in terms of these definitions, which are never compiled.
 
+// The text of a ratio: its sign, its digits up to the last place, and a mark if any later digit
+// isn't zero.
+pub spec fn figure_of(numerator: Int, denominator: Int, places: Int) -> [u8] {
+  if denominator <= 0 { return [] }
+  shifted = numerator.abs() * Int(10).power(places)
+  mark: [u8] = if shifted % denominator == 0 { [] } else { ['.', '.', '.'] }
+  spelled(numerator < 0, numerator.abs() / denominator, shifted / denominator, places) + mark
+}
+
 // How many units of the last place a ratio comes to, to the nearest one.
 pub spec fn units_in(numerator: Int, denominator: Int, places: Int) -> Int {
   nearest(numerator * Int(10).power(places), denominator)

@@ -2,7 +2,7 @@
 
 import big { Integer, Nat }
 import ./divisors { exact_quotient, gcd, gcd_of }
-import ./figures { nearest_figure, units_in, written }
+import ./figures { figure_of, nearest_figure, units_in }
 
 // A fraction of any size. It's in lowest terms, so `==` compares values.
 pub type Fraction { pub readonly numerator: Integer, pub readonly denominator: Nat }
@@ -76,14 +76,14 @@ pub fn Fraction.to_ints(self) -> (Int, Int) fails Overflow {
 // Returns text such as 3.50, with `places` digits after the point. It's the nearest such figure,
 // and a half goes away from zero.
 pub fn Fraction.as_decimal(self, places: Size) -> Text {
-  claim result.bytes == written(units_in(@numerator.value(), @denominator.value(), places), places)
+  claim result.bytes == figure_of(@numerator.value(), @denominator.value(), places)
 
   nearest_figure(@numerator, @denominator, places)
 }
 
 // Returns text such as 59.04%, which is rounded as `as_decimal` is.
 pub fn Fraction.as_percentage(self, places: Size) -> Text {
-  claim result.bytes == written(@percent_units(places), places) + ['%']
+  claim result.bytes == figure_of(100 * @numerator.value(), @denominator.value(), places) + ['%']
 
   "{nearest_figure(@numerator.mul_int(100), @denominator, places)}%"
 }

@@ -104,27 +104,17 @@ test "outcomes that are fractions or distributions print as usual" {
 
 type Places = Int where 0 <= it <= 40
 
-// A slow model, which divides a digit at a time as on paper, and then carries if it has to.
+// A slow model, which divides a digit at a time as on paper, and sees whether anything is left.
 fn long_division(numerator: Int, denominator: Int, places: Int) -> Text {
-  var whole = numerator.abs() / denominator, left = numerator.abs() % denominator
-  var digits = List<Int>()
+  sign = if numerator < 0 { "-" } else { "" }
+  point = if places > 0 { "." } else { "" }
+  var figure = "{sign}{numerator.abs() / denominator}{point}", left = numerator.abs() % denominator
   for _ in 0..places {
-    digits.push(left * 10 / denominator)
+    figure.add_int(left * 10 / denominator)
     left = left * 10 % denominator
   }
 
-  var carry = if 2 * left >= denominator { 1 } else { 0 }
-  for at in reverse 0..places {
-    sum = digits[at] + carry
-    digits[at] = sum % 10
-    carry = sum / 10
-  }
-
-  whole += carry
-  is_zero = whole == 0 and digits.all(digit => digit == 0)
-  sign = if numerator < 0 and not is_zero { "-" } else { "" }
-  point = if places > 0 { "." } else { "" }
-  "{sign}{whole}{point}{digits.map(digit => "{digit}").join("")}"
+  if left == 0 { figure } else { "{figure}..." }
 }
 
 fn reads_as_on_paper(numerator: Int, denominator: Int, places: Places) -> Bool {
@@ -137,7 +127,7 @@ test "a fraction reads as long division gives it" (numerator: i32, below: u32, p
   expect reads_as_on_paper(numerator, Int(below) + 1, places)
 }
 
-test "so does each small fraction, where halves are common" {
+test "so does each small fraction, where figures that fit are common" {
   for numerator in -40..=40 {
     for denominator in 1..=40 {
       for places in 0..=2 { expect reads_as_on_paper(numerator, denominator, places) }
