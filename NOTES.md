@@ -1,8 +1,7 @@
 # Notes
 
 ## Open questions
-- How should a figure read if it doesn't fit its places, as 2/3 never does? Every case in the ticket fits, and SPEC.md and rule 2 say that nothing is ever rounded. But any fraction has to be readable in the places asked for, so I took those words to be about the odds and means themselves, which stay exact. Only the text is rounded, to the nearest, and nothing marks that it was. Does the owner want a mark, or halves to go to the even digit?
-- May a reading hide a small chance, or not add up? Today a chance of 1/1000 is `0%` with no places, 999/1000 is `100%`, and three thirds are `33%` each. Writing `<1%` would leave the ticket's form, and forcing a total of 100% would make equal chances read differently.
+None.
 
 ## Rules that must always hold
 1. My odds total exactly one, and every outcome that's listed can happen.
@@ -19,6 +18,7 @@
 12. Play that ends with probability one is never refused as endless. Any other play is refused, however small its chance of never ending.
 13. My step and my score only see unfinished states that can be reached, and my condition only sees states that can be reached.
 14. I can read any fraction as a decimal or a percentage, and any distribution as percentages, however large or small its numbers.
+15. Every digit that I read is a true one, and a figure has no mark exactly when it's the exact value.
 
 ## Other rules
 - An outcome that's listed more than once gets the sum of its weights. One whose weight is zero is left out, and the user's functions never see it.
@@ -36,5 +36,5 @@
 - The condition, the step and the score are each called at most once for a state, however often play returns to it.
 - Two unequal states that tie in the ordering panic, as outcomes do, even if no one step gives both.
 - A figure has just the places that were asked for, and no point if that's none. It has at least one digit before the point, and no commas or exponent. A percentage ends with %, and may be below 0% or above 100%.
-- A figure is the nearest one to the exact fraction, and a half goes away from zero. A negative figure has a minus sign, and one that rounds to zero has none.
-- A distribution's percentages are each rounded alone. Its outcomes print as usual, even if they're fractions or distributions.
+- A negative value always has its minus sign, even if the digits shown are all zeros. The mark is three full stops after the last digit, before any %.
+- Each of a distribution's percentages has its own mark. Its outcomes print as usual, even if they're fractions or distributions.

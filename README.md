@@ -58,13 +58,13 @@ fn main() {
   Console.print(child.as_percentages(0))  // {0: 25%, 1: 50%, 2: 25%}
   Console.print("{child}")  // {0: 1/4, 1: 1/2, 2: 1/4}
 
-  // This chance doesn't fit in two places, so its text is rounded.
+  // This chance doesn't fit in two places, so it's marked.
   high = die.probability(roll => roll >= 3)
-  Console.print("{high} is about {high.as_percentage(2)}")  // 2/3 is about 66.67%
+  Console.print("{high} is {high.as_percentage(2)}")  // 2/3 is 66.66...%
 }
 ```
 
-The odds stay exact, but the text is the nearest figure with that many places. A half goes away from zero, and a figure that rounds to zero has no minus sign. So with too few places, something that can happen may read as 0%, and something that isn't certain as 100%. A distribution's percentages are each rounded alone, and may not total 100%. A negative number of places panics.
+Nothing is rounded. A figure has the digits of the exact value, up to the last place that you asked for, and three full stops follow if any later digit isn't zero. So only the impossible reads `0.00%` and only the certain `100.00%`, where six sixes on six dice read `0.00...%`. A negative value always has its minus sign, as in `-0.00...`. A negative number of places panics.
 
 ## Playing a rule to its end
 Start from a distribution of states, say which states are finished, and give the odds of the next state from one that isn't. Play stops at the first finished state, and may come back to the others any number of times.
@@ -192,7 +192,7 @@ Playing a rule to its end:
 - Both calls end, however many states a finite rule has. That doesn't say how soon.
 
 Reading an answer:
-- `as_decimal` and `as_percentage` give the text of the nearest figure with the places that you asked for, where a half goes away from zero. So a figure that fits is exact, a better chance never reads as a worse one, and no chance reads below 0% or above 100%. Both calls end, and don't panic.
+- `as_decimal` and `as_percentage` give the sign and the true digits of the exact value, up to the last place that you asked for. A figure has no mark exactly when it's the exact value. A better chance never has lower digits than a worse one, and no chance has digits below 0% or above 100%. Both calls end, and don't panic.
 
 The claims about one call are on its function, and the rest are in proved.stet. rules.stet defines the terms of those about play, and figures.stet of those about reading.
 

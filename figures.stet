@@ -4,23 +4,24 @@ part proofs/figures
 
 import big { Integer, Nat }
 
-// Returns the figure that's nearest to `numerator` over `denominator`. A half goes away from zero.
-pub fn nearest_figure(numerator: Integer, denominator: Nat, places: Size) -> Text {
-  claim result.bytes == written(units_in(numerator.value(), denominator.value(), places), places)
+// Returns the digits of `numerator` over `denominator` up to the last place. Three full stops
+// follow if any later digit isn't zero.
+pub fn true_figure(numerator: Integer, denominator: Nat, places: Size) -> Text {
+  claim result.bytes == figure_of(numerator.value(), denominator.value(), places)
 
-  // The figure is a whole number of units of its last place, and this many of those make 1.
+  // The digits make a whole number of units of the last place, and this many of those make 1.
   scale = Nat.from_u64(10).pow(places)
   proof powers_agree(places)
-  units = numerator.mul(scale.to_integer()).div_rounded(denominator.to_integer(), :half_up)
-    else panic("a denominator is positive")
-  proof only_one_is_nearest(
-    units.value(),
-    numerator.value() * Int(10).power(places),
-    denominator.value(),
-  )
-  prove units.value() == units_in(numerator.value(), denominator.value(), places)
-  parts = units.magnitude.div_rem(scale) else panic("a power of ten is positive")
-  with_point(units.sign() < 0, parts.quotient, parts.remainder, places)
+  units =
+    numerator.magnitude.mul(scale).div_rem(denominator) else panic("a denominator is positive")
+  prove units.quotient.value() == units_in(numerator.value(), denominator.value(), places)
+  parts = units.quotient.div_rem(scale) else panic("a power of ten is positive")
+  digits = with_point(numerator.sign() < 0, parts.quotient, parts.remainder, places)
+  prove parts.quotient.value() == units.quotient.value() / Int(10).power(places)
+  prove parts.remainder.value() == units.quotient.value() % Int(10).power(places)
+  prove digits.bytes == written(numerator.value() < 0, units.quotient.value(), places)
+  prove units.remainder.is_zero() == is_exact(numerator.value(), denominator.value(), places)
+  if units.remainder.is_zero() { digits } else { "{digits}..." }
 }
 
 // `rest` is the number that the digits after the point make.
@@ -41,39 +42,30 @@ fn with_point(is_negative: Bool, whole: Nat, rest: Nat, places: Size) -> Text {
 
 // The claims are written in terms of these definitions, which are never compiled.
 
-// The text of a ratio: its sign, its digits up to the last place, and a mark if any later digit
-// isn't zero.
+// The text of a ratio: its sign, its digits up to the last place, and a mark unless those are its
+// exact value.
 pub spec fn figure_of(numerator: Int, denominator: Int, places: Int) -> [u8] {
-  if denominator <= 0 { return [] }
-  shifted = numerator.abs() * Int(10).power(places)
-  mark: [u8] = if shifted % denominator == 0 { [] } else { ['.', '.', '.'] }
-  spelled(numerator < 0, numerator.abs() / denominator, shifted / denominator, places) + mark
+  digits = written(numerator < 0, units_in(numerator, denominator, places), places)
+  if is_exact(numerator, denominator, places) { digits } else { digits + ['.', '.', '.'] }
 }
 
-// How many units of the last place a ratio comes to, to the nearest one.
+spec fn is_exact(numerator: Int, denominator: Int, places: Int) -> Bool {
+  units_in(numerator, denominator, places) * denominator == numerator.abs() * Int(10).power(places)
+}
+
+// How many whole units of the last place there are in a ratio, apart from its sign.
 pub spec fn units_in(numerator: Int, denominator: Int, places: Int) -> Int {
-  nearest(numerator * Int(10).power(places), denominator)
-}
+  claim if denominator > 0 {
+    result * denominator <= numerator.abs() * Int(10).power(places) < (result + 1) * denominator
+  }
 
-pub spec fn nearest(numerator: Int, denominator: Int) -> Int {
-  claim if denominator > 0 { is_nearest(result, numerator, denominator) }
-
-  if denominator <= 0 { return 0 }
-  distance = (2 * numerator.abs() + denominator) / (2 * denominator)
-  if numerator < 0 { -distance } else { distance }
-}
-
-// Whether `whole` is within a half of the ratio, and is the one further from zero if two are.
-spec fn is_nearest(whole: Int, numerator: Int, denominator: Int) -> Bool {
-  error = whole * denominator - numerator
-  outward = if numerator < 0 { -error } else { error }
-  -denominator < 2 * outward <= denominator
+  if denominator <= 0 { 0 } else { numerator.abs() * Int(10).power(places) / denominator }
 }
 
 // The text of a number of units of the last place, so 5 with 3 places is 0.005.
-pub spec fn written(units: Int, places: Int) -> [u8] {
+pub spec fn written(is_negative: Bool, units: Int, places: Int) -> [u8] {
   scale = Int(10).power(places)
-  spelled(units < 0, units.abs() / scale, units.abs() % scale, places)
+  spelled(is_negative, units / scale, units % scale, places)
 }
 
 spec fn spelled(is_negative: Bool, whole: Int, rest: Int, places: Int) -> [u8] {

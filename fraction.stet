@@ -2,7 +2,7 @@
 
 import big { Integer, Nat }
 import ./divisors { exact_quotient, gcd, gcd_of }
-import ./figures { figure_of, nearest_figure, units_in }
+import ./figures { figure_of, true_figure, units_in }
 
 // A fraction of any size. It's in lowest terms, so `==` compares values.
 pub type Fraction { pub readonly numerator: Integer, pub readonly denominator: Nat }
@@ -73,19 +73,19 @@ pub fn Fraction.to_ints(self) -> (Int, Int) fails Overflow {
   (numerator, denominator)
 }
 
-// Returns text such as 3.50, with `places` digits after the point. It's the nearest such figure,
-// and a half goes away from zero.
+// Returns text such as 3.50 or 0.66..., with `places` digits after the point. Nothing is rounded:
+// three full stops follow if any later digit isn't zero.
 pub fn Fraction.as_decimal(self, places: Size) -> Text {
   claim result.bytes == figure_of(@numerator.value(), @denominator.value(), places)
 
-  nearest_figure(@numerator, @denominator, places)
+  true_figure(@numerator, @denominator, places)
 }
 
-// Returns text such as 59.04%, which is rounded as `as_decimal` is.
+// Returns text such as 59.04% or 66.66...%, which is marked as `as_decimal` is.
 pub fn Fraction.as_percentage(self, places: Size) -> Text {
   claim result.bytes == figure_of(100 * @numerator.value(), @denominator.value(), places) + ['%']
 
-  "{nearest_figure(@numerator.mul_int(100), @denominator, places)}%"
+  "{true_figure(@numerator.mul_int(100), @denominator, places)}%"
 }
 
 // Whether this fraction is exactly `numerator` over `denominator`.
@@ -93,7 +93,7 @@ pub spec fn Fraction.is_ratio(self, numerator: Int, denominator: Int) -> Bool {
   @numerator.value() * denominator == numerator * @denominator.value()
 }
 
-// How many units of the last place this fraction comes to as a percentage.
+// How many whole units of the last place there are in this fraction's percentage.
 pub spec fn Fraction.percent_units(self, places: Int) -> Int {
   units_in(100 * @numerator.value(), @denominator.value(), places)
 }

@@ -46,8 +46,7 @@ Distribution<T: Outcome + Shown> is Shown {
   fn text(self) -> Text { @laid_out(probability => "{probability}") }
 }
 
-// Returns text such as {1: 25.0%, 2: 75.0%}. Each percentage is rounded alone, so they may not
-// total 100%.
+// Returns text such as {0: 50.0%, 1: 33.3...%, 2: 16.6...%}.
 pub fn Distribution.as_percentages<T: Outcome + Shown>(self, places: Size) -> Text {
   @laid_out(probability => probability.as_percentage(places))
 }

@@ -152,13 +152,34 @@ pub fn add_many_draws(draw: Distribution<Int>, count: Size, zero: Int) -> Distri
   checked_sum(draw, count, zero, add_ints)
 }
 
-// Rounding changes no figure that fits its places, however large it is.
+// A figure that fits its places is written in full, with no mark, however large it is.
 pub proof fn fitting_figures_are_exact(fraction: Fraction, units: Integer, places: Size) {
   spec scale = Int(10).power(places)
-  spec exact = written(units.value(), places)
+  spec exact = written(units.value() < 0, units.value().abs(), places)
   claim if fraction.is_ratio(units.value(), scale) { fraction.as_decimal(places).bytes == exact }
   claim if fraction.is_ratio(units.value(), 100 * scale) {
     fraction.as_percentage(places).bytes == exact + ['%']
+  }
+
+  (above, below) = (fraction.numerator.value(), fraction.denominator.value())
+  if fraction.is_ratio(units.value(), scale) {
+    figures.whole_units_are_exact(above, below, units.value(), places)
+  }
+
+  if fraction.is_ratio(units.value(), 100 * scale) {
+    figures.whole_units_are_exact(100 * above, below, units.value(), places)
+  }
+}
+
+// No other figure passes for an exact one, so a tiny chance never reads as the impossible does.
+pub proof fn other_figures_are_marked(fraction: Fraction, places: Size) {
+  spec shifted = fraction.numerator.value().abs() * Int(10).power(places)
+  claim if shifted % fraction.denominator.value() != 0 {
+    fraction.as_decimal(places).ends_with("...")
+  }
+
+  claim if 100 * shifted % fraction.denominator.value() != 0 {
+    fraction.as_percentage(places).ends_with("...%")
   }
 }
 
@@ -171,7 +192,7 @@ pub proof fn chances_read_in_order(worse: Fraction, better: Fraction, places: Si
   claim better.percent_units(places) <= 100 * Int(10).power(places)
 
   scale = Int(10).power(places)
-  figures.nearest_keeps_order(
+  figures.units_keep_order(
     100 * worse.numerator.value() * scale,
     worse.denominator.value(),
     100 * better.numerator.value() * scale,

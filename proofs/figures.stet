@@ -1,20 +1,23 @@
-// The proofs that a figure is the nearest one, and that padding with zeros gives its last digits.
+// Lemmas about the digits of a figure.
 
 part of figures
 
-proof fn only_one_is_nearest(whole: Int, numerator: Int, denominator: Int) {
-  require denominator > 0, is_nearest(whole, numerator, denominator)
-  claim whole == nearest(numerator, denominator)
+pub proof fn whole_units_are_exact(numerator: Int, denominator: Int, units: Int, places: Int) {
+  require denominator > 0, numerator * Int(10).power(places) == units * denominator
+  claim figure_of(numerator, denominator, places) == written(units < 0, units.abs(), places)
+
+  prove (numerator < 0) == (units < 0)
+  prove numerator.abs() * Int(10).power(places) == units.abs() * denominator
+  prove units_in(numerator, denominator, places) == units.abs()
 }
 
-// If a / b is no more than c / d, then neither is the whole number nearest to it.
-pub proof fn nearest_keeps_order(a: Int, b: Int, c: Int, d: Int) {
+// If a / b is no more than c / d, then it has no more whole units.
+pub proof fn units_keep_order(a: Int, b: Int, c: Int, d: Int) {
   require a >= 0, b > 0, d > 0, a * d <= c * b
-  claim nearest(a, b) <= nearest(c, d)
+  claim a / b <= c / d
 
-  // The first ratio is at least `low` less a half, so the second is too.
-  low = nearest(a, b)
-  prove (2 * low - 1) * b * d <= 2 * a * d
+  // The first ratio is at least its whole part, so the second is too.
+  prove a / b * b * d <= a * d
 }
 
 // big and std each define a power of their own.
