@@ -102,6 +102,14 @@ test "outcomes that are fractions or distributions print as usual" {
   expect Distribution.certain(die(2)).as_percentages(0) == "\{\{1: 1/2, 2: 1/2}: 100%}"
 }
 
+test "an attack that may miss reads as percentages, and as fractions" {
+  attack = Distribution<Int?>.uniform([none, 3])
+  expect attack.as_listed_percentages(0) == "\{none: 50%, some(3): 50%}"
+  expect attack.as_listed_fractions() == "\{none: 1/2, some(3): 1/2}"
+  expect Distribution<Int?>.weighted([(none, 2), (3, 1)]).as_listed_percentages(1)
+    == "\{none: 66.6...%, some(3): 33.3...%}"
+}
+
 type Places = Int where 0 <= it <= 40
 
 // A slow model, which divides a digit at a time as on paper, and sees whether anything is left.
