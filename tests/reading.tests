@@ -1,6 +1,6 @@
 import big { Integer, Nat }
-import odds { Distribution, Fraction, add_ints }
-import ./model { Recipe, die }
+import odds { Distribution, Fraction, Listable, Outcome, add_ints }
+import ./model { Recipe, die, lookup }
 
 test "a mean reads as a decimal" {
   expect Fraction(7, 2).as_decimal(1) == "3.5"
@@ -150,4 +150,35 @@ test "a distribution reads as the shares of its tickets" (recipe: Recipe, places
   })
 
   expect recipe.distribution().as_percentages(places) == "\{{shares.join(", ")}}"
+}
+
+// Compares both readings with `listed`, which has each item of `probabilities()` as Stet prints it.
+fn expect_to_read_as<T: Outcome + Listable of Shown>(odds: Distribution<T>, listed: [Text]) {
+  var fractions = List<Text>(), percentages = List<Text>()
+  for at, (_, chance) in odds.probabilities() {
+    label = listed[at].trim_prefix("(").trim_suffix(", {chance})")
+    fractions.push("{label}: {chance}")
+    percentages.push("{label}: {chance.as_percentage(2)}")
+  }
+
+  expect odds.as_listed_fractions() == "\{{fractions.join(", ")}}"
+  expect odds.as_listed_percentages(2) == "\{{percentages.join(", ")}}"
+}
+
+// Of the built-in outcomes, Stet won't print an optional or a list of bytes alone.
+data Unprintable { text: Text?, nested: Bool???, bytes: List<u8>, mixed: (List<u8>, Char?)? }
+
+test "an outcome that can't be printed alone reads as it does in the list of probabilities" (
+  recipe: Recipe,
+  values: [Unprintable; 6],
+) {
+  faces = recipe.distribution()
+  texts = faces.map(face => lookup(values, face).text)
+  expect_to_read_as(texts, texts.probabilities().map(pair => "{pair}"))
+  nested = faces.map(face => lookup(values, face).nested)
+  expect_to_read_as(nested, nested.probabilities().map(pair => "{pair}"))
+  bytes = faces.map(face => lookup(values, face).bytes)
+  expect_to_read_as(bytes, bytes.probabilities().map(pair => "{pair}"))
+  mixed = faces.map(face => lookup(values, face).mixed)
+  expect_to_read_as(mixed, mixed.probabilities().map(pair => "{pair}"))
 }
