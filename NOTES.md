@@ -37,4 +37,4 @@ None.
 - Two unequal states that tie in the ordering panic, as outcomes do, even if no one step gives both.
 - A figure has just the places that were asked for, and no point if that's none. It has at least one digit before the point, and no commas or exponent. A percentage ends with %, and may be below 0% or above 100%.
 - A negative value always has its minus sign, even if the digits shown are all zeros. The mark is three full stops after the last digit, before any %.
-- Each of a distribution's percentages has its own mark. Its outcomes print as usual, even if they're fractions or distributions.
+- Each of a distribution's percentages has its own mark. Its outcomes print as usual, even if they're fractions or distributions. Optionals and lists of bytes look as they do in the list of probabilities, so text inside one is quoted.

@@ -61,10 +61,17 @@ fn main() {
   // This chance doesn't fit in two places, so it's marked.
   high = die.probability(roll => roll >= 3)
   Console.print("{high} is {high.as_percentage(2)}")  // 2/3 is 66.66...%
+
+  // An attack misses, or does 3 damage. Optionals have calls of their own.
+  attack = Distribution<Int?>.weighted([(none, 2), (3, 1)])
+  Console.print(attack.as_listed_percentages(1))  // {none: 66.6...%, some(3): 33.3...%}
+  Console.print(attack.as_listed_fractions())  // {none: 2/3, some(3): 1/3}
 }
 ```
 
 Nothing is rounded. A figure has the digits of the exact value, up to the last place that you asked for, and three full stops follow if any later digit isn't zero. So only the impossible reads `0.00%` and only the certain `100.00%`, where six sixes on six dice read `0.00...%`. A negative value always has its minus sign, as in `-0.00...`. A negative number of places panics.
+
+Stet won't print an optional or a list of bytes alone. So for those outcomes, use `as_listed_percentages` in place of `as_percentages`, and `as_listed_fractions` in place of printing. Each outcome then looks as it does in `probabilities()`. Both calls also read a distribution of such distributions. For any other outcome that doesn't print, `map` it to text first.
 
 ## Playing a rule to its end
 Start from a distribution of states, say which states are finished, and give the odds of the next state from one that isn't. Play stops at the first finished state, and may come back to the others any number of times.
@@ -143,8 +150,6 @@ The ordering has to work as `<` does, and is then called *valid*. Only neighbori
 
 When a mistake goes unnoticed, the probability of any condition is still exact. But an outcome may be listed twice, with a part of its chance each time, and `==` may miss that two distributions have the same odds. In play, a state may count more than once toward the limit, and the endless state that's named may not be the first.
 
-A distribution of optionals can't be printed or read with `as_percentages`, but its `probabilities()` can be printed, and each of those fractions can be read.
-
 ## Speed
 `combine`, and each draw of `sum_of`, visits every pair of outcomes. Summing 100 dice takes about 10 ms, and 1,000 dice, whose total weight has 779 digits, about 1.5 s. Weights grow with each draw, so twice as many draws, or a chain that's twice as long, can take eight times as long. 2,000 flips of a 63% coin take about 2.5 s.
 
@@ -205,7 +210,7 @@ The claims about one call are on its function, and the rest are in proved.stet. 
 
 ### What's only tested
 - Printing, and the text of each failure.
-- That `as_percentages` puts each outcome beside its percentage. It's only proved to end without a panic, and only for outcomes that are Ints.
+- That `as_percentages`, `as_listed_percentages` and `as_listed_fractions` put each outcome beside its chance. They're only proved to end without a panic, and only for outcomes that are Ints or optional Ints.
 - Speed. test/reducing_speed.stet times how long lowest terms take, test/large_games.stet times play, and test/long_figures.stet times reading.
 - That `endings` and `mean_total` don't panic, and that the limit stops a rule with infinitely many states.
 - That their answers from different starting states obey the first-step rule among themselves, and that every finished state that can be reached is listed. Both follow from what's proved, since the true odds solve the game's equations, but the prover doesn't check that they do.

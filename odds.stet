@@ -10,6 +10,7 @@ must only panic explicitly
 import big { Integer, Nat }
 import ./divisors { exact_quotient, lcm }
 import ./fraction
+import ./labels { listed_label }
 import ./outcome { is_totally_ordered }
 import ./play
 import ./proofs/mixtures
@@ -21,6 +22,7 @@ import ./weights {
 }
 
 pub trait Outcome = outcome.Outcome
+pub trait Listable = labels.Listable
 pub type Entry<T: Outcome> = weights.Entry<T>
 pub type Fraction = fraction.Fraction
 pub type Overflow = fraction.Overflow
@@ -43,16 +45,37 @@ pub Distribution<T: Outcome> is Outcome {
 
 // A distribution prints as {1: 1/4, 2: 3/4}.
 Distribution<T: Outcome + Shown> is Shown {
-  fn text(self) -> Text { @laid_out(probability => "{probability}") }
+  fn text(self) -> Text {
+    @laid_out(value => "{value}", probability => "{probability}")
+  }
 }
 
 // Returns text such as {0: 50.0%, 1: 33.3...%, 2: 16.6...%}.
 pub fn Distribution.as_percentages<T: Outcome + Shown>(self, places: Size) -> Text {
-  @laid_out(probability => probability.as_percentage(places))
+  @laid_out(value => "{value}", probability => probability.as_percentage(places))
 }
 
-fn Distribution.laid_out<T: Outcome + Shown>(self, write: fn(Fraction) -> Text) -> Text {
-  parts = @probabilities().map(((value, probability)) => "{value}: {write(probability)}")
+// Stet won't print an optional or a list of bytes alone, so those outcomes have these two calls.
+// Each outcome looks as it does in `probabilities()`, as in {none: 1/2, some(3): 1/2}.
+pub fn Distribution.as_listed_fractions<T: Outcome + Listable of Shown>(self) -> Text {
+  @laid_out(listed_label, probability => "{probability}")
+}
+
+// Returns text such as {none: 50%, some(3): 50%}.
+pub fn Distribution.as_listed_percentages<T: Outcome + Listable of Shown>(
+  self,
+  places: Size,
+) -> Text {
+  @laid_out(listed_label, probability => probability.as_percentage(places))
+}
+
+// Such a distribution doesn't print even in a list, so as an outcome it supplies that text itself.
+pub Distribution<T: Outcome + Listable of Shown> is Listable {
+  fn in_list(self) -> Text { "[{@as_listed_fractions()}]" }
+}
+
+fn Distribution.laid_out(self, label: fn(T) -> Text, write: fn(Fraction) -> Text) -> Text {
+  parts = @probabilities().map(((value, probability)) => "{label(value)}: {write(probability)}")
   "\{{parts.join(", ")}}"
 }
 

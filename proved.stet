@@ -432,13 +432,20 @@ pub fn observing_is_safe<T: Outcome + Key>(
   _ = start.probabilities()
 }
 
-pub fn reading_is_safe(fraction: Fraction, start: Distribution<Int>, places: Size) {
+pub fn reading_is_safe(
+  fraction: Fraction,
+  start: Distribution<Int>,
+  optionals: Distribution<Int?>,
+  places: Size,
+) {
   claim never panics except ["deep recursion"]
   claim terminates
 
   _ = fraction.as_decimal(places)
   _ = fraction.as_percentage(places)
   _ = start.as_percentages(places)
+  _ = optionals.as_listed_fractions()
+  _ = optionals.as_listed_percentages(places)
 }
 
 // Playing comes to an end too, even if the rule has infinitely many states.

@@ -110,6 +110,12 @@ test "an attack that may miss reads as percentages, and as fractions" {
     == "\{none: 66.6...%, some(3): 33.3...%}"
 }
 
+test "a distribution of optionals can be read as an outcome too" {
+  attack = Distribution<Int?>.uniform([none, 3])
+  expect Distribution.certain(attack).as_listed_percentages(0)
+    == "\{\{none: 1/2, some(3): 1/2}: 100%}"
+}
+
 type Places = Int where 0 <= it <= 40
 
 // A slow model, which divides a digit at a time as on paper, and sees whether anything is left.
