@@ -97,10 +97,61 @@ fn reduce_lists(edit rng: random.Rng) {
   }
 }
 
+// An addition on a few sums, which start at 0. `table[sum][face]` is the next one.
+data Counter { weights: List<Int>, table: List<List<Int>> }
+
+const draws = 4000
+
+fn Counter.sum(self) -> Distribution<Int> {
+  Distribution.weighted(List.filled_by(@weights.size, face => (Int(face), @weights[face])))
+    .sum_of(draws, 0, (sum, face) => @table[sum][face])
+}
+
+// The same sum, which is only brought to lowest terms at the end.
+fn Counter.sum_by_hand(self) -> Distribution<Int> {
+  var ways = List.filled_by(@table.size, sum => Nat.from_u64(if sum == 0 { 1 } else { 0 }))
+  for _ in 0..draws {
+    var next = List.filled(ways.size, Nat.zero())
+    for sum, row in @table {
+      for face, after in row {
+        next[after] = next[after].add(ways[sum].mul(Nat.from_u64(u64(@weights[face]))))
+      }
+    }
+
+    ways = next
+  }
+
+  Distribution.of_entries(List.filled_by(ways.size, sum => Entry {
+    outcome: Int(sum),
+    weight: ways[sum],
+  }))
+}
+
+// Whatever the addition and the weights, a long sum takes about as long as its arithmetic does.
+fn reduce_sums(edit rng: random.Rng) {
+  for size in 2..=7 {
+    counter = Counter {
+      weights: List.filled_by(3, _ => rng.between(1, 100_000)),
+      table: List.filled_by(size, sum => [(sum + 1) % size, sum, rng.below(size)].list()),
+    }
+
+    expect_to_keep_up("a long sum", () => counter.sum(), () => counter.sum_by_hand())
+  }
+
+  // These weights cancel at each draw, so they mustn't be left to grow.
+  die = Distribution.uniform([0, 1, 2, 3, 4, 5])
+  expect_to_keep_up(
+    "a sum that cancels",
+    () => die.sum_of(100_000, 0, (a, b) => (a + b) % 6),
+    () => List.filled_by(100_000, _ => die.combine(die, (a, b) => (a + b) % 6).total),
+  )
+}
+
 fn main() {
   var rng = random.new(1)
   reduce_pairs(edit rng)
   reduce_lists(edit rng)
+  reduce_sums(edit rng)
   expect_to_keep_up("a long chain", weather, weather_by_hand)
 
   // Both sums have a total of 100^2000, but the second starts with a weight of 1.

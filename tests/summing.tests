@@ -36,6 +36,22 @@ test "a sum adds from left to right" (
   expect has_odds_of(sum, tickets)
 }
 
+type LongCount = Int where 0 <= it <= 40
+
+test "a long sum is the same as combining one draw at a time" (
+  recipe: Recipe,
+  count: LongCount,
+  table: [[Face; 6]; 6],
+) {
+  draw = recipe.distribution()
+  var by_hand = Distribution.certain(0)
+  for _ in 0..count {
+    by_hand = by_hand.combine(draw, (x, y) => Int(lookup(lookup(table, x), y)))
+  }
+
+  expect draw.sum_of(count, 0, (x, y) => Int(lookup(lookup(table, x), y))) == by_hand
+}
+
 test "a sum can have a type of its own" {
   flips = Distribution<Text>.uniform(["H", "T"]).sum_of(2, "", (so_far, side) => so_far + side)
   expect flips == Distribution<Text>.uniform(["HH", "HT", "TH", "TT"])
