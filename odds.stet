@@ -231,27 +231,7 @@ pub fn Distribution.combine<T: Outcome, U: Outcome, V: Outcome, E>(
     }
   }
 
-  var tally = Tally<V>.new()
-  for at, left in @entries {
-    invariant every done in @entries[..at], right in other.entries {
-      join(done.outcome, right.outcome) succeeds
-    }
-
-    invariant total_weight(tally.entries) == total_weight(@entries[..at]) * other.total.value()
-    invariant every value: V {
-      weight_of(tally.entries, value) == paired_weight(@entries[..at], other.entries, join, value)
-    }
-
-    row = weights.converted(other.entries, right => join(left.outcome, right))
-    prove every value: V {
-      weight_of(row, value)
-        == weight_where(other.entries, right => join(left.outcome, right) returns value)
-    }
-
-    tally.add_scaled(row, left.weight)
-  }
-
-  normalized(tally.entries)
+  normalized(paired(@entries, other.entries, join))
 }
 
 // Makes `count` independent draws, and adds each in turn to a sum that starts as `zero`. Going from
@@ -277,30 +257,42 @@ pub fn Distribution.sum_of<T: Outcome, S: Outcome, E>(
   }
 
   spec start = zero
-  var sum = Distribution.certain(zero)
+  var sum = Distribution.certain(zero).entries, reduced_bits = 0
   for done in 0..count {
+    invariant weights.is_merged(sum), total_weight(sum) > 0
+    invariant every earlier in 0..done {
+      can_add(all_series(@entries, earlier, start, add), @entries, add)
+    }
+
     // The sum so far has the odds of listing every series of the draws so far.
-    invariant sum.has_shares(all_series(@entries, done, start, add), @total.value().power(done))
+    invariant are_shares(sum, all_series(@entries, done, start, add), @total.value().power(done))
 
     spec before = sum
+    spec whole = @total.value().power(done)
     proof sums.series_have_weight(@entries, done, start, add)
-    proof sums.same_outcomes(
-      before,
-      all_series(@entries, done, start, add),
-      @total.value().power(done),
-    )
-    sum = sum.combine(self, add)
-    proof sums.one_more_draw(
-      before,
-      all_series(@entries, done, start, add),
-      @total.value().power(done),
-      self,
-      add,
-      sum,
-    )
+    proof sums.same_outcomes(before, all_series(@entries, done, start, add), whole)
+    sum = weights.merged(paired(sum, @entries, add))
+    prove can_add(all_series(@entries, done, start, add), @entries, add)
+
+    // A gcd of long weights costs far more than a draw. Waiting until their length has doubled
+    // takes few of them, and still keeps weights that cancel short.
+    if weights.bit_length(sum) / 2 >= reduced_bits {
+      sum = normalized(sum).entries
+      reduced_bits = weights.bit_length(sum)
+    }
+
+    proof sums.one_more_draw(before, all_series(@entries, done, start, add), whole, self, add, sum)
   }
 
-  sum
+  spec unreduced = sum
+  odds = normalized(sum)
+  proof sums.same_odds_same_shares(
+    odds,
+    unreduced,
+    all_series(@entries, count, start, add),
+    @total.value().power(count),
+  )
+  odds
 }
 
 // The addition of Ints for `sum_of` and `combine`. It fails where `+` would panic.
@@ -476,6 +468,53 @@ fn normalized<T: Outcome>(take entries: List<Entry<T>>) -> Distribution<T> {
   Distribution { entries: reduced, total }
 }
 
+// Joins each left outcome with each right one, and multiplies their weights.
+fn paired<T: Outcome, U: Outcome, V: Outcome, E>(
+  lefts: [Entry<T>],
+  rights: [Entry<U>],
+  join: fn(T, U) -> V fails E,
+) -> List<Entry<V>> fails E {
+  claim succeeds
+    == every left in lefts, right in rights { join(left.outcome, right.outcome) succeeds }
+  claim if fails problem {
+    any left in lefts, right in rights {
+      join(left.outcome, right.outcome) fails cause and identical(cause, problem)
+    }
+  }
+
+  claim if succeeds {
+    total_weight(result) == total_weight(lefts) * total_weight(rights)
+  }
+
+  claim if succeeds {
+    every value: V {
+      weight_of(result, value) == paired_weight(lefts, rights, join, value)
+    }
+  }
+
+  var tally = Tally<V>.new()
+  for at, left in lefts {
+    invariant every done in lefts[..at], right in rights {
+      join(done.outcome, right.outcome) succeeds
+    }
+
+    invariant total_weight(tally.entries) == total_weight(lefts[..at]) * total_weight(rights)
+    invariant every value: V {
+      weight_of(tally.entries, value) == paired_weight(lefts[..at], rights, join, value)
+    }
+
+    row = weights.converted(rights, right => join(left.outcome, right))
+    prove every value: V {
+      weight_of(row, value)
+        == weight_where(rights, right => join(left.outcome, right) returns value)
+    }
+
+    tally.add_scaled(row, left.weight)
+  }
+
+  tally.entries
+}
+
 // Picks a branch by its weight, and draws from it.
 fn mixture<T: Outcome>(branches: [Entry<Distribution<T>>]) -> Distribution<T> {
   proved require total_weight(branches) > 0
@@ -592,6 +631,13 @@ pub spec fn weight_of_sum<S: Outcome>(listed: [Series<S>], value: S) -> Int {
 // Whether each outcome's probability is the weight of the series that add up to it, over `whole`.
 pub spec fn Distribution.has_shares(self, listed: [Series<T>], whole: Int) -> Bool {
   every value: T { @has_chance(value, weight_of_sum(listed, value), whole) }
+}
+
+// The same, for entries that needn't be in lowest terms.
+pub spec fn are_shares<S: Outcome>(entries: [Entry<S>], listed: [Series<S>], whole: Int) -> Bool {
+  whole > 0 and every value: S {
+    weight_of(entries, value) * whole == weight_of_sum(listed, value) * total_weight(entries)
+  }
 }
 
 // Lists each way to make `count` draws in a row, and add them in turn to `zero`. It merges nothing,

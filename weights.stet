@@ -174,6 +174,13 @@ pub fn add_up<T: Outcome, E>(entries: [Entry<T>], condition: fn(T) -> Bool fails
   sum
 }
 
+// Returns how many bits the longest weight takes.
+pub fn bit_length<T: Outcome>(entries: [Entry<T>]) -> Int {
+  var longest = 0
+  for entry in entries { longest = max(longest, entry.weight.bit_length()) }
+  longest
+}
+
 // The claims are written in terms of these definitions, which are never compiled.
 
 pub spec fn total_weight<T: Outcome>(entries: [Entry<T>]) -> Int {

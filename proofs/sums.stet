@@ -1,9 +1,10 @@
 // The proof that merging a repeated sum after each draw keeps the odds of listing every series.
 
 import ../odds {
-  Distribution, Entry, Outcome, Series, all_series, continued, weight_of_sum, paired_weight,
+  Distribution, Entry, Outcome, Series, all_series, are_shares, continued, weight_of_sum,
+  paired_weight,
 }
-import ../weights { weight_of, weight_where, weighted_sum }
+import ../weights { total_weight, weight_of, weight_where, weighted_sum }
 import ./mixtures
 
 pub proof fn series_have_weight<T: Outcome, S: Outcome, E>(
@@ -19,25 +20,26 @@ pub proof fn series_have_weight<T: Outcome, S: Outcome, E>(
   if count > 0 { series_have_weight(draws, count - 1, zero, add) }
 }
 
-// A distribution lists just the outcomes that have a share in it.
-pub proof fn same_outcomes<S: Outcome>(sum: Distribution<S>, listed: [Series<S>], whole: Int) {
-  require sum.has_shares(listed, whole), every series in listed { series.weight > 0 }
-  claim every entry in sum.entries {
+// A sum lists just the outcomes that have a share in it.
+pub proof fn same_outcomes<S: Outcome>(sum: [Entry<S>], listed: [Series<S>], whole: Int) {
+  require weights.is_merged(sum), total_weight(sum) > 0
+  require are_shares(sum, listed, whole), every series in listed { series.weight > 0 }
+  claim every entry in sum {
     any series in listed { series.sum == entry.outcome }
   }
 
   claim every series in listed {
-    any entry in sum.entries { series.sum == entry.outcome }
+    any entry in sum { series.sum == entry.outcome }
   }
 
-  prove every entry in sum.entries {
+  prove every entry in sum {
     any series in listed { series.sum == entry.outcome }
   } by {
-    weights.weight_means_listed(sum.entries, entry.outcome)
+    weights.weight_means_listed(sum, entry.outcome)
   }
 
   prove every series in listed {
-    any entry in sum.entries { series.sum == entry.outcome }
+    any entry in sum { series.sum == entry.outcome }
   } by {
     share_means_listed(listed, series.sum)
   }
@@ -49,43 +51,62 @@ proof fn share_means_listed<S: Outcome>(listed: [Series<S>], value: S) {
   claim (weight_of_sum(listed, value) > 0) == any series in listed { series.sum == value }
 }
 
-// `after` is what `combine` makes of `before` and `draw`.
+pub proof fn same_odds_same_shares<S: Outcome>(
+  odds: Distribution<S>,
+  sum: [Entry<S>],
+  listed: [Series<S>],
+  whole: Int,
+) {
+  require odds.has_odds_of(sum), are_shares(sum, listed, whole)
+  claim odds.has_shares(listed, whole)
+
+  prove every value: S { odds.has_chance(value, weight_of_sum(listed, value), whole) } by {
+    mixtures.ratios_are_transitive(
+      weight_of(odds.entries, value),
+      odds.total.value(),
+      weight_of(sum, value),
+      total_weight(sum),
+      weight_of_sum(listed, value),
+      whole,
+    )
+  }
+}
+
+// `after` has the odds of joining `before` with `draw`.
 pub proof fn one_more_draw<S: Outcome, T: Outcome, E>(
-  before: Distribution<S>,
+  before: [Entry<S>],
   listed: [Series<S>],
   whole: Int,
   draw: Distribution<T>,
   add: fn(S, T) -> S fails E,
-  after: Distribution<S>,
+  after: [Entry<S>],
 ) {
-  require whole > 0, before.has_shares(listed, whole)
+  require total_weight(before) > 0, are_shares(before, listed, whole)
   require every value: S {
-    after.has_chance(
-      value,
-      paired_weight(before.entries, draw.entries, add, value),
-      before.total.value() * draw.total.value(),
-    )
+    weight_of(after, value) * (total_weight(before) * draw.total.value())
+      == paired_weight(before, draw.entries, add, value) * total_weight(after)
   }
 
   spec longer = listed.flat_map(series => continued(series, draw.entries, add))
-  claim after.has_shares(longer, draw.total.value() * whole)
+  claim are_shares(after, longer, draw.total.value() * whole)
 
   prove every value: S {
-    after.has_chance(value, weight_of_sum(longer, value), draw.total.value() * whole)
+    weight_of(after, value) * (draw.total.value() * whole)
+      == weight_of_sum(longer, value) * total_weight(after)
   } by {
     weight_of_continuations(listed, draw.entries, add, value)
     same_odds_same_mean(
-      before.entries,
+      before,
       whole,
       listed,
-      before.total.value(),
+      total_weight(before),
       sum => weight_where(draw.entries, right => add(sum, right) returns value),
     )
     mixtures.ratios_are_transitive(
-      weight_of(after.entries, value),
-      after.total.value(),
-      paired_weight(before.entries, draw.entries, add, value),
-      before.total.value() * draw.total.value(),
+      weight_of(after, value),
+      total_weight(after),
+      paired_weight(before, draw.entries, add, value),
+      total_weight(before) * draw.total.value(),
       weight_of_sum(longer, value),
       draw.total.value() * whole,
     )
