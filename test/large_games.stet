@@ -122,6 +122,22 @@ fn scatter() {
   })
 }
 
+// Each round has a 1% chance of being the last, and there are at most `count`.
+fn rounds(name: Str, count: Size, ending: fn(Int) -> Int) {
+  (all, longest) = (Nat.from_u64(100).pow(count), Nat.from_u64(99).pow(count))
+  exact = Fraction.of_big(all.to_integer().sub(longest.to_integer()).mul_int(100), all)
+  check(name, () => {
+    mean = Distribution.certain(0).mean_total(
+      n => n < 0 or n >= count,
+      n => Distribution.weighted([(ending(n), 1), (n + 1, 99)]),
+      _ => 1,
+      count,
+    )
+
+    mean == exact and mean.as_decimal(4) == "99.9999..."
+  })
+}
+
 fn main() {
   walk(1000)
   walk(10_000)
@@ -130,4 +146,6 @@ fn main() {
   fight() catch MayNeverEnd(_) { fail Wrong { name: "a fight" } }
   wander()
   scatter()
+  rounds("rounds that share an ending", 10_000, _ => -1)
+  rounds("rounds that each have an ending", 10_000, n => -n - 1)
 }

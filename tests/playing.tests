@@ -160,3 +160,15 @@ test "an exploding die has too many states" {
 test "any Int from zero up is a limit" {
   expect die(2).endings(n => n == 2, _ => die(2), Int.max_value()) == Distribution.certain(2)
 }
+
+test "a mean length doesn't depend on whether the endings record the round" {
+  is_recorded = each(false, true)
+  mean = Distribution.certain(0).mean_total(
+    n => n < 0 or n >= 3,
+    n => Distribution.weighted([(if is_recorded { -n - 1 } else { -1 }, 1), (n + 1, 99)]),
+    _ => 1,
+    3,
+  )
+
+  expect mean == Fraction(29_701, 10_000)
+}
