@@ -25,6 +25,32 @@ pub fn Move.leave(edit self, state: Int) {
   @weights.swap_remove(state)
 }
 
+// Returns this move with each target that has a stand-in replaced by it.
+pub fn Move.redirected(self, stand_ins: Map<Int, Int>) -> Move {
+  claim every values: Values, from: Int {
+    if values.allow(stand_ins) and @balances(from, values) { result.balances(from, values) }
+  }
+
+  claim every target, _ in result.weights {
+    @weights.has(target) or any _, stand_in in stand_ins { stand_in == target }
+  }
+
+  var move = Move { weights: Map(), score: @score }
+  entries = @weights.entry_list()
+  for at, entry in entries {
+    invariant move.mass() == total_of(entries[..at])
+    invariant every values: Values {
+      if values.allow(stand_ins) {
+        move.worth(values) == worth_of(entries[..at], values) + @score.value() * values.per_point
+      }
+    }
+
+    move.add_weight(stand_ins.get(entry.key) else entry.key, entry.value)
+  }
+
+  move
+}
+
 fn Move.total(self) -> Nat {
   claim result.value() == total_of(@weights.entry_list())
 
@@ -197,6 +223,11 @@ pub spec data Values { of_states: List<Int>, of_start: Int, denominator: Int, pe
 pub const the_start = -1
 
 pub spec fn Values.at(self, state: Int) -> Int { @of_states.get(state) else @of_start }
+
+// Whether each state has the same value as its stand-in.
+pub spec fn Values.allow(self, stand_ins: Map<Int, Int>) -> Bool {
+  every state, stand_in in stand_ins { @at(state) == @at(stand_in) }
+}
 
 // Whether the value of `from` is the mean score of this move, plus the mean value of its target.
 pub spec fn Move.balances(self, from: Int, values: Values) -> Bool {

@@ -30,3 +30,8 @@ test "leaving a state gains its score on each try" {
   move.leave(0)
   expect move == move_of([(1, 1)], 4)
 }
+
+test "targets that have the same stand-in merge" {
+  move = move_of([(1, 1), (2, 2), (3, 4)], 5)
+  expect move.redirected(Map.of_pairs([(1, 9), (3, 9)])) == move_of([(9, 5), (2, 2)], 5)
+}

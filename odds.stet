@@ -411,7 +411,7 @@ pub fn Distribution.endings<T: Outcome, E>(
     any rule: Rule<T> { rule.meets_failure(self, is_finished, step, no_score) }
   }
 
-  play.explore(self, is_finished, step, no_score, limit).play().endings
+  play.explore(self, is_finished, step, no_score, limit).endings()
 }
 
 fn no_score<T: Outcome>(_state: T) -> Int { 0 }
@@ -451,7 +451,7 @@ pub fn Distribution.mean_total<T: Outcome, E>(
     any rule: Rule<T> { rule.meets_failure(self, is_finished, step, score) }
   }
 
-  play.explore(self, is_finished, step, score, limit).play().mean_total
+  play.explore(self, is_finished, step, score, limit).mean_total()
 }
 
 // Brings entries to the one form that their odds have.

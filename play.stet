@@ -13,8 +13,6 @@ import ./proofs/mixtures
 import ./rules { Guess, Path, Rule, Step, can_give }
 import ./weights { Entry, total_weight, weight_of, weighted_sum }
 
-pub data Played<T: Outcome> { endings: Distribution<T>, mean_total: Fraction }
-
 // The states that can be reached, the move from the start, and that from each unfinished state.
 pub type Chart<T: Outcome> {
   states: Numbering<T>,
@@ -149,46 +147,96 @@ fn move_to<T: Outcome>(next: Distribution<T>, score: Int, edit states: Numbering
   move
 }
 
-pub fn Chart.play(self) -> Played<T> fails MayNeverEnd<T> {
-  claim if @is_complete() and succeeds {
-    @rule.has_endings(result.endings)
-      and @rule.has_mean_total(result.mean_total)
-      and @rule.always_ends()
-  }
+pub fn Chart.endings(self) -> Distribution<T> fails MayNeverEnd<T> {
+  claim if @is_complete() and succeeds { @rule.has_endings(result) and @rule.always_ends() }
+  claim if @is_complete() and fails refusal { @rule.has_refusal(refusal) }
 
+  @refuse_traps()
+  whole = @play_until(Set(), Map())
+  endings = @odds_of(whole)
+  proof if @is_complete() { endings_are_right(self, whole, endings) }
+  endings
+}
+
+pub fn Chart.mean_total(self) -> Fraction fails MayNeverEnd<T> {
+  claim if @is_complete() and succeeds { @rule.has_mean_total(result) and @rule.always_ends() }
+  claim if @is_complete() and fails refusal { @rule.has_refusal(refusal) }
+
+  @refuse_traps()
+  stand_ins = @stand_ins(Set())
+  whole = @play_until(Set(), stand_ins)
+  mean = whole.mean_score()
+  proof if @is_complete() { mean_total_is_right(self, stand_ins, whole, mean) }
+  mean
+}
+
+fn Chart.refuse_traps(self) fails MayNeverEnd<T> {
+  claim if @is_complete() and succeeds { @rule.always_ends() }
   claim if @is_complete() and fails refusal { @rule.has_refusal(refusal) }
 
   trapped = network.trapped_states(@moves)
   proof if @is_complete() { traps_are_endless(self, trapped) }
+  state = @earliest(trapped) else return
 
   // Stopping at the trapped states too gives the chance of reaching one.
-  whole = @play_until(trapped)
-  if @earliest(trapped) is some(state) {
-    refusal = MayNeverEnd { chance: whole.chance_of(trapped), state }
-    proof if @is_complete() { refusal_is_true(self, trapped, whole, refusal) }
-    fail refusal
-  }
-
-  played = Played { endings: @odds_of(whole), mean_total: whole.mean_score() }
-  proof if @is_complete() { endings_are_right(self, trapped, whole, played.endings) }
-  proof if @is_complete() { mean_total_is_right(self, trapped, whole, played.mean_total) }
-  played
+  stand_ins = @stand_ins(trapped)
+  whole = @play_until(trapped, stand_ins)
+  refusal = MayNeverEnd { chance: whole.chance_of(trapped), state }
+  proof if @is_complete() { refusal_is_true(self, trapped, stand_ins, whole, refusal) }
+  fail refusal
 }
 
-// Returns one move that goes from the start until a state is finished or trapped.
-fn Chart.play_until(self, trapped: Set<Int>) -> Move {
-  claim @is_played_by(result, trapped)
+// Lets one trapped state stand in for all of those, and one finished state for all of those. Play
+// then needn't keep a long weight for each, where the answer doesn't tell them apart.
+fn Chart.stand_ins(self, trapped: Set<Int>) -> Map<Int, Int> {
+  claim @are_alike(result, trapped)
 
-  open = @moves.filter((number, _) => not trapped.has(number))
-  prove every from: Int, to: Int {
-    if leads(open, from, to) { leads(@moves, from, to) }
+  var stand_ins = Map<Int, Int>(), trap: Int? = none, ending: Int? = none
+  for number in 0..@states.outcomes.size {
+    invariant @are_alike(stand_ins, trapped)
+    invariant if trap is some(first) { 0 <= first < number and trapped.has(first) }
+    invariant if ending is some(first) {
+      0 <= first < number and not trapped.has(first) and not @moves.has(first)
+    }
+
+    if trapped.has(number) {
+      stand_ins[number] = trap else number
+      trap = trap else number
+    } else if not @moves.has(number) {
+      stand_ins[number] = ending else number
+      ending = ending else number
+    }
   }
 
-  prove every values: Values {
-    if all_balance(@moves, values) { all_balance(open, values) }
+  stand_ins
+}
+
+// Returns one move that goes from the start until a state is finished or trapped, and then to that
+// state's stand-in if it has one.
+fn Chart.play_until(self, trapped: Set<Int>, stand_ins: Map<Int, Int>) -> Move {
+  proved require @are_alike(stand_ins, trapped)
+  claim @is_played_by(result, trapped, stand_ins)
+
+  proof moves_are_steps(self)
+  var open = Map<Int, Move>()
+  for number, move in @moves {
+    invariant every other: Int {
+      open.has(other) == (@moves.has(other) and not trapped.has(other) and not _rest.has(other))
+    }
+
+    invariant every from: Int, to: Int {
+      if leads(open, from, to) { 0 <= to < @states.outcomes.size }
+    }
+
+    invariant every values: Values {
+      if values.allow(stand_ins) and all_balance(@moves, values) { all_balance(open, values) }
+    }
+
+    prove every to: Int { move.weights.has(to) == leads(@moves, number, to) }
+    if not trapped.has(number) { open[number] = move.redirected(stand_ins) }
   }
 
-  network.play_out(@first, open)
+  network.play_out(@first.redirected(stand_ins), open)
 }
 
 // Returns the odds of the state that a move goes to.

@@ -200,13 +200,26 @@ proof fn one_more_entry<T: Outcome>(
   prove goes_to(move, more[number], more)
 }
 
+// Whether each state and its stand-in are both trapped, or both finished.
+spec fn Chart.are_alike(self, stand_ins: Map<Int, Int>, trapped: Set<Int>) -> Bool {
+  every number, stand_in in stand_ins {
+    0 <= number < @states.outcomes.size
+      and 0 <= stand_in < @states.outcomes.size
+      and trapped.has(number) == trapped.has(stand_in)
+      and (trapped.has(number) or not @moves.has(number) and not @moves.has(stand_in))
+  }
+}
+
 // Whether `whole` does what all the moves do, and stops only at finished or trapped states.
-spec fn Chart.is_played_by(self, whole: Move, trapped: Set<Int>) -> Bool {
-  (every target, _ in whole.weights {
-    is_target(@first, @moves, target) and (trapped.has(target) or not @moves.has(target))
-  })
+spec fn Chart.is_played_by(self, whole: Move, trapped: Set<Int>, stand_ins: Map<Int, Int>) -> Bool {
+  @are_alike(stand_ins, trapped)
+    and (every target, _ in whole.weights {
+      0 <= target < @states.outcomes.size and (trapped.has(target) or not @moves.has(target))
+    })
     and every values: Values {
-      if @first.balances(the_start, values) and all_balance(@moves, values) {
+      if values.allow(stand_ins)
+          and @first.balances(the_start, values)
+          and all_balance(@moves, values) {
         whole.balances(the_start, values)
       }
     }
@@ -482,13 +495,15 @@ proof fn draw_balances<T: Outcome>(
 proof fn guess_balances<T: Outcome>(
   chart: Chart<T>,
   trapped: Set<Int>,
+  stand_ins: Map<Int, Int>,
   whole: Move,
   guess: Guess<T>,
   per_point: Int,
 ) {
   spec states = chart.states.outcomes
 
-  require chart.is_played_by(whole, trapped), chart.rule.is_obeyed_by(guess, per_point)
+  require chart.is_played_by(whole, trapped, stand_ins), chart.rule.is_obeyed_by(guess, per_point)
+  require by_number(guess, states, per_point).allow(stand_ins)
 
   claim whole.balances(the_start, by_number(guess, states, per_point))
 
@@ -505,10 +520,15 @@ proof fn guess_balances<T: Outcome>(
   }
 }
 
-proof fn stops_are_final<T: Outcome>(chart: Chart<T>, trapped: Set<Int>, whole: Move) {
+proof fn stops_are_final<T: Outcome>(
+  chart: Chart<T>,
+  trapped: Set<Int>,
+  stand_ins: Map<Int, Int>,
+  whole: Move,
+) {
   spec states = chart.states.outcomes
 
-  require chart.is_complete(), chart.is_played_by(whole, trapped)
+  require chart.is_complete(), chart.is_played_by(whole, trapped, stand_ins)
 
   claim every target, _ in whole.weights {
     0 <= target < states.size
@@ -520,26 +540,21 @@ proof fn stops_are_final<T: Outcome>(chart: Chart<T>, trapped: Set<Int>, whole: 
   traced_states_are_reached(states, chart.rule)
 }
 
-proof fn endings_are_right<T: Outcome>(
-  chart: Chart<T>,
-  trapped: Set<Int>,
-  whole: Move,
-  endings: Distribution<T>,
-) {
+proof fn endings_are_right<T: Outcome>(chart: Chart<T>, whole: Move, endings: Distribution<T>) {
   spec states = chart.states.outcomes
 
-  require chart.is_complete(), chart.is_played_by(whole, trapped), trapped.is_empty()
+  require chart.is_complete(), chart.is_played_by(whole, Set(), Map())
   require has_odds_of_move(endings, whole, states)
 
   claim chart.rule.has_endings(endings)
 
-  stops_are_final(chart, trapped, whole)
+  stops_are_final(chart, Set(), Map(), whole)
   prove every guess: Guess<T>, ending: T {
     if chart.rule.fits_ending(guess, ending) {
       endings.has_chance(ending, guess.of_start, guess.denominator)
     }
   } by {
-    guess_balances(chart, trapped, whole, guess, 0)
+    guess_balances(chart, Set(), Map(), whole, guess, 0)
     values = by_number(guess, states, 0)
     prove every target, _ in whole.weights {
       values.at(target) == if states[target] == ending { values.denominator } else { 0 }
@@ -549,19 +564,19 @@ proof fn endings_are_right<T: Outcome>(
 
 proof fn mean_total_is_right<T: Outcome>(
   chart: Chart<T>,
-  trapped: Set<Int>,
+  stand_ins: Map<Int, Int>,
   whole: Move,
   mean: Fraction,
 ) {
-  require chart.is_complete(), chart.is_played_by(whole, trapped), trapped.is_empty()
+  require chart.is_complete(), chart.is_played_by(whole, Set(), stand_ins)
   require whole.has_mean_score(mean)
   claim chart.rule.has_mean_total(mean)
 
-  stops_are_final(chart, trapped, whole)
+  stops_are_final(chart, Set(), stand_ins, whole)
   prove every guess: Guess<T> {
     if chart.rule.fits_mean_total(guess) { mean.is_ratio(guess.of_start, guess.denominator) }
   } by {
-    guess_balances(chart, trapped, whole, guess, guess.denominator)
+    guess_balances(chart, Set(), stand_ins, whole, guess, guess.denominator)
     values = by_number(guess, chart.states.outcomes, guess.denominator)
     prove every target, _ in whole.weights { values.at(target) == 0 }
   }
@@ -570,17 +585,20 @@ proof fn mean_total_is_right<T: Outcome>(
 proof fn refusal_is_true<T: Outcome>(
   chart: Chart<T>,
   trapped: Set<Int>,
+  stand_ins: Map<Int, Int>,
   whole: Move,
   refusal: MayNeverEnd<T>,
 ) {
   spec states = chart.states.outcomes
 
-  require chart.is_complete(), chart.is_played_by(whole, trapped), chart.has_traps(trapped)
+  require chart.is_complete(),
+    chart.is_played_by(whole, trapped, stand_ins),
+    chart.has_traps(trapped)
   require is_earliest(refusal.state, trapped, states), whole.has_chance_of(trapped, refusal.chance)
 
   claim chart.rule.has_refusal(refusal)
 
-  stops_are_final(chart, trapped, whole)
+  stops_are_final(chart, trapped, stand_ins, whole)
   reached_states_are_charted(chart)
   prove every number, state in states {
     if is_totally_ordered<T>() and chart.rule.is_endless(state) {
@@ -595,7 +613,7 @@ proof fn refusal_is_true<T: Outcome>(
       refusal.chance.is_ratio(guess.of_start, guess.denominator)
     }
   } by {
-    guess_balances(chart, trapped, whole, guess, 0)
+    guess_balances(chart, trapped, stand_ins, whole, guess, 0)
     values = by_number(guess, states, 0)
     prove every target, _ in whole.weights {
       values.at(target) == if trapped.has(target) { values.denominator } else { 0 }
