@@ -51,7 +51,7 @@ pub fn Move.redirected(self, stand_ins: Map<Int, Int>) -> Move {
   move
 }
 
-fn Move.total(self) -> Nat {
+pub fn Move.total(self) -> Nat {
   claim result.value() == total_of(@weights.entry_list())
 
   var sum = Nat.zero()
@@ -108,8 +108,25 @@ pub fn Move.pass_through(edit self, state: Int, onward: Move) {
         or (old @weights).has(state) and onward.weights.has(target))
   }
 
+  if @carry_on(state, onward).to_u64() != 1 { @reduce() }
+}
+
+// The same, but it doesn't reduce the weights. Returns how many times as large their total became.
+pub fn Move.carry_on(edit self, state: Int, onward: Move) -> Nat {
+  claim every values: Values, from: Int {
+    if (old self).balances(from, values) and onward.balances(state, values) {
+      @balances(from, values)
+    }
+  }
+
+  claim every target: Int {
+    @weights.has(target)
+      == (target != state and (old @weights).has(target)
+        or (old @weights).has(state) and onward.weights.has(target))
+  }
+
   spec before = self
-  arriving = @weights.swap_remove(state) else return
+  arriving = @weights.swap_remove(state) else return Nat.from_u64(1)
   total = onward.total()
   common = gcd(arriving, total)
   if common.is_zero() { panic("a target has some weight") }
@@ -120,9 +137,8 @@ pub fn Move.pass_through(edit self, state: Int, onward: Move) {
   prove scale.value() * arriving.value() == share.value() * total.value()
 
   // A move can have thousands of targets, so the others are only touched if the total has to grow.
-  has_to_grow = scale.to_u64() != 1
   spec rest = self
-  if has_to_grow { @multiply(scale) }
+  if scale.to_u64() != 1 { @multiply(scale) }
   prove is_scaled(self, rest, scale.value())
   @add_share(onward, share)
   prove every values: Values, from: Int {
@@ -141,7 +157,7 @@ pub fn Move.pass_through(edit self, state: Int, onward: Move) {
     )
   }
 
-  if has_to_grow { @reduce() }
+  scale
 }
 
 pub fn Move.add_weight(edit self, target: Int, weight: Nat) {
@@ -184,7 +200,7 @@ fn Move.multiply(edit self, scale: Nat) {
 }
 
 // Divides the weights and the score by their greatest common divisor.
-fn Move.reduce(edit self) {
+pub fn Move.reduce(edit self) {
   claim every values: Values, from: Int {
     if (old self).balances(from, values) { @balances(from, values) }
   }

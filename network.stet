@@ -1,6 +1,7 @@
 // Finds where play stops among numbered states, by taking the others out one at a time. This is
 // Gaussian elimination, in a form that never subtracts one weight from another.
 
+import ./front { Front }
 import ./moves { Move, Values, the_start }
 
 // Play stops at a state that has no move. `sources` has the states whose moves lead to each one.
@@ -60,7 +61,7 @@ pub fn play_out(take start: Move, take moves: Map<Int, Move>) -> Move {
 
   spec first = start
   spec given = moves
-  var network = Network(moves)
+  var front = Front(start), network = Network(moves)
 
   // The order doesn't change the answer, but it decides how many targets the moves come to have.
   // A state is queued again whenever its cost may have changed, and its older places are skipped.
@@ -75,7 +76,7 @@ pub fn play_out(take start: Move, take moves: Map<Int, Move>) -> Move {
     }
 
     invariant every to: Int {
-      if start.weights.has(to) { is_target(first, given, to) }
+      if front.has(to) { is_target(first, given, to) }
     }
 
     invariant every from: Int, to: Int {
@@ -83,12 +84,12 @@ pub fn play_out(take start: Move, take moves: Map<Int, Move>) -> Move {
     }
 
     invariant every to: Int {
-      if start.weights.has(to) and given.has(to) { network.moves.has(to) }
+      if front.has(to) and given.has(to) { network.moves.has(to) }
     }
 
     invariant every values: Values {
       if first.balances(the_start, values) and all_balance(given, values) {
-        start.balances(the_start, values) and all_balance(network.moves, values)
+        front.balances(values) and all_balance(network.moves, values)
       }
     }
 
@@ -107,13 +108,13 @@ pub fn play_out(take start: Move, take moves: Map<Int, Move>) -> Move {
       }
     }
 
-    start.pass_through(state, onward)
+    front.pass_through(state, onward)
     for neighbor in network.bypass(state, onward) {
       if network.moves.has(neighbor) { queue.push((network.cost(neighbor), neighbor), is_cheaper) }
     }
   }
 
-  start
+  front.into_move()
 }
 
 fn is_cheaper(a: (F64, Int), b: (F64, Int)) -> Bool { a < b }
