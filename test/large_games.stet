@@ -138,6 +138,15 @@ fn rounds(name: Str, count: Size, ending: fn(Int) -> Int) {
   })
 }
 
+// A monster has from 1 to 20,000 hit points, and each blow takes 1 or 2.
+fn monster() {
+  start = Distribution.uniform(List.filled_by(20_000, at => at + 1))
+  check("a monster of any strength", () => {
+    blows = start.mean_total(n => n <= 0, n => Distribution.uniform([n - 1, n - 2]), _ => 1, 20_000)
+    blows.as_decimal(6) == "6667.222225..."
+  })
+}
+
 fn main() {
   walk(1000)
   walk(10_000)
@@ -148,4 +157,5 @@ fn main() {
   scatter()
   rounds("rounds that share an ending", 10_000, _ => -1)
   rounds("rounds that each have an ending", 10_000, n => -n - 1)
+  monster()
 }

@@ -172,3 +172,9 @@ test "a mean length doesn't depend on whether the endings record the round" {
 
   expect mean == Fraction(29_701, 10_000)
 }
+
+test "a monster with 1 to 3 hit points takes 19/12 blows" {
+  expect Distribution.uniform([1, 2, 3])
+      .mean_total(n => n <= 0, n => Distribution.uniform([n - 1, n - 2]), _ => 1, 3)
+    == Fraction(19, 12)
+}
