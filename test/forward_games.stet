@@ -56,6 +56,16 @@ fn Track.play(self, name: Str, start: Distribution<Int>) {
     start.mean_total(left => left <= 0, left => @step(left), _ => 1, length)
   })
 
+  // A first step that scores nothing can spread play out as well as the start can.
+  check("a first step {name}", @mean_by_hand(start, 1, 0), () => {
+    Distribution.certain(length + 1).mean_total(
+      left => left <= 0,
+      left => if left > length { start } else { @step(left) },
+      left => if left > length { 0 } else { 1 },
+      length + 1,
+    )
+  })
+
   check("a trap at the goal {name}", @mean_by_hand(start, 0, 1), () => {
     _ = start.endings(
       left => left < 0,
@@ -78,5 +88,7 @@ fn main() {
     }
 
     track.play("from the far end", Distribution.certain(length))
+    starts = List.filled_by(length, at => (at + 1, Int(rng.below(1000))))
+    track.play("from anywhere", Distribution.weighted(starts))
   }
 }
