@@ -114,8 +114,8 @@ pub fn Move.pass_through(edit self, state: Int, onward: Move) {
 // The same, but it doesn't reduce the weights. Returns how many times as large their total became.
 pub fn Move.carry_on(edit self, state: Int, onward: Move) -> Nat {
   claim every values: Values, from: Int {
-    if (old self).balances(from, values) and onward.balances(state, values) {
-      @balances(from, values)
+    if onward.balances(state, values) {
+      @surplus(from, values) == result.value() * (old self).surplus(from, values)
     }
   }
 
@@ -142,10 +142,16 @@ pub fn Move.carry_on(edit self, state: Int, onward: Move) -> Nat {
   prove is_scaled(self, rest, scale.value())
   @add_share(onward, share)
   prove every values: Values, from: Int {
-    if before.balances(from, values) and onward.balances(state, values) { @balances(from, values) }
+    if onward.balances(state, values) {
+      @surplus(from, values) == scale.value() * before.surplus(from, values)
+    }
   } by {
     prove before.mass() == rest.mass() + arriving.value()
-    substitution_balances(
+    prove before.worth(values) == rest.worth(values) + arriving.value() * values.at(state)
+    prove @mass() == scale.value() * rest.mass() + share.value() * total.value()
+    prove @worth(values)
+      == scale.value() * rest.worth(values) + share.value() * (total.value() * values.at(state))
+    substitution_scales_surplus(
       rest.worth(values),
       rest.mass(),
       arriving.value(),
@@ -176,7 +182,7 @@ pub fn Move.add_weight(edit self, target: Int, weight: Nat) {
   sum = sum.add(weight)
 }
 
-fn Move.add_share(edit self, other: Move, share: Nat) {
+pub fn Move.add_share(edit self, other: Move, share: Nat) {
   claim @mass() == (old self).mass() + share.value() * other.mass()
   claim every values: Values {
     @worth(values) == (old self).worth(values) + share.value() * other.worth(values)
@@ -190,7 +196,7 @@ fn Move.add_share(edit self, other: Move, share: Nat) {
   @score = @score.add(other.score.mul(share.to_integer()))
 }
 
-fn Move.multiply(edit self, scale: Nat) {
+pub fn Move.multiply(edit self, scale: Nat) {
   claim is_scaled(self, old self, scale.value())
 
   spec before = @weights.entry_list()
@@ -248,6 +254,11 @@ pub spec fn Values.allow(self, stand_ins: Map<Int, Int>) -> Bool {
 // Whether the value of `from` is the mean score of this move, plus the mean value of its target.
 pub spec fn Move.balances(self, from: Int, values: Values) -> Bool {
   @worth(values) == @mass() * values.at(from)
+}
+
+// How far this move is from balancing.
+pub spec fn Move.surplus(self, from: Int, values: Values) -> Int {
+  @worth(values) - @mass() * values.at(from)
 }
 
 // Whether `chance` is the start's value, wherever those states are worth 1 and other targets 0.

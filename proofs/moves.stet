@@ -2,7 +2,7 @@
 
 part of moves
 
-proof fn substitution_balances(
+proof fn substitution_scales_surplus(
   worth: Int,
   mass: Int,
   arriving: Int,
@@ -12,8 +12,9 @@ proof fn substitution_balances(
   from: Int,
   through: Int,
 ) {
-  require scale * arriving == share * total, worth + arriving * through == (mass + arriving) * from
-  claim scale * worth + share * (total * through) == (scale * mass + share * total) * from
+  require scale * arriving == share * total
+  claim scale * worth + share * (total * through) - (scale * mass + share * total) * from
+    == scale * (worth + arriving * through - (mass + arriving) * from)
 }
 
 proof fn sums_scale(large: [MapEntry<Int, Nat>], small: [MapEntry<Int, Nat>], factor: Int) {

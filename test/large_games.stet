@@ -147,6 +147,25 @@ fn monster() {
   })
 }
 
+// Play forks at every third state, and meets again. The weights cancel, so they mustn't be left to
+// grow.
+fn forks(count: Size) {
+  check("forks that meet again", () => {
+    mean = Distribution.certain(0).mean_total(
+      n => n == 3 * count,
+      n => if n % 3 == 0 {
+        Distribution.weighted([(n + 1, 1), (n + 2, Int.max_value() - n)])
+      } else {
+        Distribution.certain(n.round_up(3))
+      },
+      _ => 1,
+      3 * count,
+    )
+
+    mean == Fraction(2 * count)
+  })
+}
+
 fn main() {
   walk(1000)
   walk(10_000)
@@ -158,4 +177,5 @@ fn main() {
   rounds("rounds that share an ending", 10_000, _ => -1)
   rounds("rounds that each have an ending", 10_000, n => -n - 1)
   monster()
+  forks(40_000)
 }
