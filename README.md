@@ -151,27 +151,35 @@ The ordering has to work as `<` does, and is then called *valid*. Only neighbori
 When a mistake goes unnoticed, the probability of any condition is still exact. But an outcome may be listed twice, with a part of its chance each time, and `==` may miss that two distributions have the same odds. In play, a state may count more than once toward the limit, and the endless state that's named may not be the first.
 
 ## Speed
-`combine`, and each draw of `sum_of`, visits every pair of outcomes. Summing 100 dice takes about 10 ms, and 1,000 dice, whose total weight has 779 digits, about 1.5 s. Weights grow with each draw, so twice as many draws, or a chain that's twice as long, can take eight times as long. 2,000 flips of a 63% coin take about 2.5 s.
+`combine`, and each draw of `sum_of`, visits every pair of outcomes. Summing 100 dice takes about 10 ms, and 1,000 dice, whose total weight has 779 digits, about 3 s. Weights grow with each draw, so if the outcomes do too, twice as many draws can take eight times as long. 2,000 flips of a 63% coin take about 1.5 s. A sum with few outcomes is quicker: whether a 1 in 10,000 event ever happens takes 0.1 s for 10,000 draws, and 10 s for 100,000.
+
+Each call brings its answer to lowest terms, which is slow once the weights have thousands of digits. So a loop of 10,000 calls of `chain` or `combine` can take over a minute, even with two outcomes, and one that's twice as long eight times that. `sum_of` seldom reduces along the way, so use it where you can.
 
 `chain` holds all of its branches in memory at once. 4,000 branches of 4,000 outcomes take 750 MB, where `combine` takes under 15 MB, so use that if the draws are independent.
 
-Reading a fraction with thousands of digits takes a few milliseconds at most, and a million places take 0.3 s. `as_percentages` takes about as long as printing does, which is 0.3 s for the sum of 1,000 dice.
+Reading a fraction with thousands of digits takes a few milliseconds at most, and a million places take 0.3 s. Reading a distribution, like printing it or listing its `probabilities()`, reduces each outcome's fraction, however few places you ask for. That takes 0.3 s for the sum of 1,000 dice, but 45 s for the heads in 10,000 flips of a 63% coin, and 7 minutes for 20,000.
 
-The time that `endings` and `mean_total` take depends on how tangled the ways back to a state are, more than on the number of states. These times leave out your own step, and are for each call:
+The time that `endings` and `mean_total` take depends on how tangled the ways back to a state are, and on how long the weights grow, more than on the number of states. These times leave out your own step, and are for each call:
 
 | Game | Unfinished states | Time |
 |-|-|-|
 | One that never goes back, such as a fight of 60 against 60 | 3,600 | 15 ms |
 | A fight of 300 against 300 | 90,000 | 0.5 s |
-| A fight of 1,000 against 1,000 | 1,000,000 | 10 s and 500 MB |
+| A fight of 1,000 against 1,000 | 1,000,000 | 6 s and 750 MB |
+| A race with one die | 30,000, or 100,000 | 1 s, or 9 s |
+| A monster with any number of hit points, and blows of 1 or 2 | 20,000, or 100,000 | 0.1 s, or 4 s |
+| The same, with blows of 1 to 6 | 20,000, or 100,000 | 1 s, or 30 s and 1.4 GB |
+| The mean length, if each round has a 1% chance of being the last | 10,000, or 100,000 | 0.1 s, or 14 s |
+| The endings of that game, if each records its round | 3,000, or 10,000 | 0.3 s, or 5 s |
 | One that goes back along one line, such as a biased walk | 1,000, or 100,000 | 10 ms, or 2 s |
+| One state leads to all the others, and each of those back to it | 20,000, or 100,000 | 1 s, or 40 s |
 | A fight in which one side can heal | 3,600 | 0.5 s |
 | Snakes and ladders, with a jump from every sixth square | 1,000, or 2,000 | 0.6 s, or 25 s |
-| A walk in all four directions on a square board | 900, or 2,500 | 2 s, or 90 s |
-| Each state leads to the next, and to two at random | 500, or 1,500 | 1 s, or 80 s |
+| A walk in all four directions on a square board | 900, or 2,500 | 2 s, or 50 to 90 s |
+| Each state leads to the next, and to two at random | 500, or 1,500 | 1 s, or 10 to 80 s |
 | Each state leads to all the others, as in genetic drift among 50 or 100 copies of a gene | 49, or 99 | 1 s, or 50 to 60 s |
 
-So a hundred thousand states are practical if play only goes forward or along one line, and about a thousand if it can wander anywhere but each state leads to only a few others. If each leads to all the others, the limit is about a hundred. The size of the answer counts too: 3,000 endings whose weights have 6,000 digits take about 10 s. Refusing a rule at a limit of a million takes 3 s and 500 MB.
+So if play only goes forward or along one line, what counts is how many steps a game can last, since each may lengthen the weights. With a few small weights in each step, 10,000 steps take under a second and 100,000 up to half a minute, and twice as many can take four times as long. `endings` also needs a long weight for each ending, so 10,000 of those can take 20 s. About a thousand states are practical if play can wander anywhere but each state leads to only a few others. If each leads to all the others, the limit is about a hundred. Refusing a rule at a limit of a million takes 3 s and 500 MB.
 
 ## What's proved
 The odds:
@@ -211,7 +219,7 @@ The claims about one call are on its function, and the rest are in proved.stet. 
 ### What's only tested
 - Printing, and the text of each failure.
 - That `as_percentages`, `as_listed_percentages` and `as_listed_fractions` put each outcome beside its chance. They're only proved to end without a panic, and only for outcomes that are Ints or optional Ints.
-- Speed. test/reducing_speed.stet times how long lowest terms take, test/large_games.stet times play, and test/long_figures.stet times reading.
+- Speed. test/reducing_speed.stet times how long lowest terms take, test/long_sums.stet times sums, test/large_games.stet and test/forward_games.stet time play, and test/long_figures.stet times reading.
 - That `endings` and `mean_total` don't panic, and that the limit stops a rule with infinitely many states.
 - That their answers from different starting states obey the first-step rule among themselves, and that every finished state that can be reached is listed. Both follow from what's proved, since the true odds solve the game's equations, but the prover doesn't check that they do.
 - That your functions see no other states in play, and see each only once.
