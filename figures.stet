@@ -20,7 +20,6 @@ pub fn true_figure(numerator: Integer, denominator: Nat, places: Size) -> Text {
   prove parts.quotient.value() == units.quotient.value() / Int(10).power(places)
   prove parts.remainder.value() == units.quotient.value() % Int(10).power(places)
   prove digits.bytes == written(numerator.value() < 0, units.quotient.value(), places)
-  prove units.remainder.is_zero() == is_exact(numerator.value(), denominator.value(), places)
   if units.remainder.is_zero() { digits } else { "{digits}..." }
 }
 

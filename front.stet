@@ -61,12 +61,9 @@ fn Front.wake(edit self, state: Int) {
   }
 
   @active.add_weight(state, weight.mul(@scale))
-  prove every values: Values { @surplus(values) == before.surplus(values) } by {
-    moved = weight.value() * (values.at(state) - values.at(the_start))
-    prove @resting.surplus(the_start, values) == before.resting.surplus(the_start, values) - moved
-    prove @active.surplus(the_start, values)
-      == before.active.surplus(the_start, values) + @scale.value() * moved
-  }
+
+  // What left the one part has joined the other.
+  prove every values: Values { @surplus(values) == before.surplus(values) }
 }
 
 fn Front.carry_on(edit self, state: Int, onward: Move) {

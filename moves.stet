@@ -148,19 +148,6 @@ pub fn Move.carry_on(edit self, state: Int, onward: Move) -> Nat {
   } by {
     prove before.mass() == rest.mass() + arriving.value()
     prove before.worth(values) == rest.worth(values) + arriving.value() * values.at(state)
-    prove @mass() == scale.value() * rest.mass() + share.value() * total.value()
-    prove @worth(values)
-      == scale.value() * rest.worth(values) + share.value() * (total.value() * values.at(state))
-    substitution_scales_surplus(
-      rest.worth(values),
-      rest.mass(),
-      arriving.value(),
-      total.value(),
-      scale.value(),
-      share.value(),
-      values.at(from),
-      values.at(state),
-    )
   }
 
   scale

@@ -259,7 +259,6 @@ pub fn Distribution.sum_of<T: Outcome, S: Outcome, E>(
   spec start = zero
   var sum = Distribution.certain(zero).entries, reduced_bits = 0
   for done in 0..count {
-    invariant weights.is_merged(sum), total_weight(sum) > 0
     invariant every earlier in 0..done {
       can_add(all_series(@entries, earlier, start, add), @entries, add)
     }
@@ -272,7 +271,6 @@ pub fn Distribution.sum_of<T: Outcome, S: Outcome, E>(
     proof sums.series_have_weight(@entries, done, start, add)
     proof sums.same_outcomes(before, all_series(@entries, done, start, add), whole)
     sum = weights.merged(paired(sum, @entries, add))
-    prove can_add(all_series(@entries, done, start, add), @entries, add)
 
     // A gcd of long weights costs far more than a draw. Waiting until their length has doubled
     // takes few of them, and still keeps weights that cancel short.
@@ -284,15 +282,7 @@ pub fn Distribution.sum_of<T: Outcome, S: Outcome, E>(
     proof sums.one_more_draw(before, all_series(@entries, done, start, add), whole, self, add, sum)
   }
 
-  spec unreduced = sum
-  odds = normalized(sum)
-  proof sums.same_odds_same_shares(
-    odds,
-    unreduced,
-    all_series(@entries, count, start, add),
-    @total.value().power(count),
-  )
-  odds
+  normalized(sum)
 }
 
 // The addition of Ints for `sum_of` and `combine`. It fails where `+` would panic.
@@ -499,6 +489,8 @@ fn paired<T: Outcome, U: Outcome, V: Outcome, E>(
     }
 
     invariant total_weight(tally.entries) == total_weight(lefts[..at]) * total_weight(rights)
+
+    // Each outcome has the weight of the pairs so far that join to make it.
     invariant every value: V {
       weight_of(tally.entries, value) == paired_weight(lefts[..at], rights, join, value)
     }

@@ -6,8 +6,6 @@ pub proof fn whole_units_are_exact(numerator: Int, denominator: Int, units: Int,
   require denominator > 0, numerator * Int(10).power(places) == units * denominator
   claim figure_of(numerator, denominator, places) == written(units < 0, units.abs(), places)
 
-  prove (numerator < 0) == (units < 0)
-  prove numerator.abs() * Int(10).power(places) == units.abs() * denominator
   prove units_in(numerator, denominator, places) == units.abs()
 }
 

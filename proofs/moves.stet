@@ -2,21 +2,6 @@
 
 part of moves
 
-proof fn substitution_scales_surplus(
-  worth: Int,
-  mass: Int,
-  arriving: Int,
-  total: Int,
-  scale: Int,
-  share: Int,
-  from: Int,
-  through: Int,
-) {
-  require scale * arriving == share * total
-  claim scale * worth + share * (total * through) - (scale * mass + share * total) * from
-    == scale * (worth + arriving * through - (mass + arriving) * from)
-}
-
 proof fn sums_scale(large: [MapEntry<Int, Nat>], small: [MapEntry<Int, Nat>], factor: Int) {
   require large.size == small.size
   require every at in 0..large.size {

@@ -536,7 +536,6 @@ proof fn stops_are_final<T: Outcome>(
       and (trapped.has(target) or not chart.rule.is_unfinished(states[target]))
   }
 
-  moves_are_steps(chart)
   traced_states_are_reached(states, chart.rule)
 }
 
@@ -572,7 +571,6 @@ proof fn mean_total_is_right<T: Outcome>(
   require whole.has_mean_score(mean)
   claim chart.rule.has_mean_total(mean)
 
-  stops_are_final(chart, Set(), stand_ins, whole)
   prove every guess: Guess<T> {
     if chart.rule.fits_mean_total(guess) { mean.is_ratio(guess.of_start, guess.denominator) }
   } by {
@@ -598,7 +596,6 @@ proof fn refusal_is_true<T: Outcome>(
 
   claim chart.rule.has_refusal(refusal)
 
-  stops_are_final(chart, trapped, stand_ins, whole)
   reached_states_are_charted(chart)
   prove every number, state in states {
     if is_totally_ordered<T>() and chart.rule.is_endless(state) {

@@ -51,27 +51,6 @@ proof fn share_means_listed<S: Outcome>(listed: [Series<S>], value: S) {
   claim (weight_of_sum(listed, value) > 0) == any series in listed { series.sum == value }
 }
 
-pub proof fn same_odds_same_shares<S: Outcome>(
-  odds: Distribution<S>,
-  sum: [Entry<S>],
-  listed: [Series<S>],
-  whole: Int,
-) {
-  require odds.has_odds_of(sum), are_shares(sum, listed, whole)
-  claim odds.has_shares(listed, whole)
-
-  prove every value: S { odds.has_chance(value, weight_of_sum(listed, value), whole) } by {
-    mixtures.ratios_are_transitive(
-      weight_of(odds.entries, value),
-      odds.total.value(),
-      weight_of(sum, value),
-      total_weight(sum),
-      weight_of_sum(listed, value),
-      whole,
-    )
-  }
-}
-
 // `after` has the odds of joining `before` with `draw`.
 pub proof fn one_more_draw<S: Outcome, T: Outcome, E>(
   before: [Entry<S>],
