@@ -79,6 +79,11 @@ fn main() {
   )
   if length != Fraction(11, 2) { panic("the mean length is wrong") }
 
+  sighting = Distribution<Faces?>.uniform([none, Faces { seen: Set.of([1]) }])
+  if sighting.as_listed_percentages(0) != `{none: 50%, some(Faces { seen: Set { 1 } }): 50%}` {
+    panic("the optionals read wrongly")
+  }
+
   // This function has an effect.
   show(coin.sum_of(2, 0, (a, b) => {
     Log.line("adding")
