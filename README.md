@@ -179,7 +179,7 @@ The time that `endings` and `mean_total` take depends on how tangled the ways ba
 | Each state leads to the next, and to two at random | 500, or 1,500 | 1 s, or 10 to 80 s |
 | Each state leads to all the others, as in genetic drift among 50 or 100 copies of a gene | 49, or 99 | 1 s, or 50 to 60 s |
 
-So if play only goes forward or along one line, what counts is how many steps a game can last, since each may lengthen the weights. With a few small weights in each step, 10,000 steps take under a second and 100,000 up to half a minute, and twice as many can take four times as long. `endings` also needs a long weight for each ending, so 10,000 of those can take 20 s. About a thousand states are practical if play can wander anywhere but each state leads to only a few others. If each leads to all the others, the limit is about a hundred. Refusing a rule at a limit of a million takes 3 s and 500 MB.
+So if play only goes forward or along one line, the time goes with the number of states times the number of steps that a game can last, since each step may lengthen the weights. On one track, with a few small weights in each step, 10,000 states take under a second and 100,000 up to half a minute, and twice as many can take four times as long. `endings` also needs a long weight for each ending, so 10,000 of those can take 20 s. About a thousand states are practical if play can wander anywhere but each state leads to only a few others. If each leads to all the others, the limit is about a hundred. Refusing a rule at a limit of a million takes 3 s and 500 MB.
 
 ## What's proved
 The odds:
