@@ -73,23 +73,3 @@ test "a long chain whose odds don't is still exact" {
   survival = Fraction.of_big(Nat.from_u64(5).pow(200).to_integer(), Nat.from_u64(6).pow(200))
   expect is_alive.probability(alive => alive) == survival
 }
-
-data Refused { face: Int }
-
-fn refuse_four(face: Int) -> Int {
-  if face == 4 { fail Refused { face } }
-  face
-}
-
-test "the failure of a caller's function is passed on" {
-  expect die(6).map(refuse_four) fails Refused { face: 4 }
-  expect die(6).chain(face => die(refuse_four(face))) fails Refused { face: 4 }
-  expect die(6).given(face => refuse_four(face) > 1) fails Refused { face: 4 }
-  expect die(6).expectation(refuse_four) fails Refused { face: 4 }
-  expect die(6).probability(face => refuse_four(face) > 1) fails Refused { face: 4 }
-}
-
-test "a caller's function never sees an outcome that can't happen" {
-  never_four = Distribution.weighted([(3, 1), (4, 0)])
-  expect never_four.map(refuse_four) == Distribution.certain(3)
-}

@@ -1,6 +1,7 @@
+// Tests of the package's failures, a caller's mistakes, and the failures of a caller's functions.
+
 import odds { Distribution, Fraction, Overflow, add_ints }
-import sim
-import tasks
+import ./helpers { Refused, expect_panic, unless_barred }
 import ./model { Recipe, die, has_odds_of, lookup }
 
 // Returns what a user reads when a call fails.
@@ -23,58 +24,40 @@ test "each failure says what went wrong" {
 }
 
 test "a denominator that isn't positive is the caller's mistake" {
-  sim.allow_panics(1)
   denominator = each(0, -1)
-  expect tasks.isolated(() => Fraction(1, denominator)) fails tasks.StopReport {
-    reason: :panic,
-    ..,
-  }
+  expect_panic(() => Fraction(1, denominator))
 }
 
 test "a negative number of draws is the caller's mistake" {
-  sim.allow_panics(1)
   count = each(-1, Int.min_value())
-  expect tasks.isolated(() => die(6).sum_of(count, 0, add_ints)) fails tasks.StopReport {
-    reason: :panic,
-    ..,
-  }
+  expect_panic(() => die(6).sum_of(count, 0, add_ints))
 }
 
 test "a negative number of places is the caller's mistake" {
-  sim.allow_panics(3)
   places = each(-1, -2, Int.min_value())
   half = Fraction(1, 2)
-  expect tasks.isolated(() => half.as_decimal(places)) fails tasks.StopReport { reason: :panic, .. }
-  expect tasks.isolated(() => half.as_percentage(places)) fails tasks.StopReport {
-    reason: :panic,
-    ..,
-  }
-
-  expect tasks.isolated(() => die(6).as_percentages(places)) fails tasks.StopReport {
-    reason: :panic,
-    ..,
-  }
+  expect_panic(() => half.as_decimal(places))
+  expect_panic(() => half.as_percentage(places))
+  expect_panic(() => die(6).as_percentages(places))
 }
 
 test "a negative limit on states is the caller's mistake" {
-  sim.allow_panics(2)
   limit = each(-1, Int.min_value())
-  expect tasks.isolated(() => die(6).endings(_ => true, die, limit)) fails tasks.StopReport {
-    reason: :panic,
-    ..,
-  }
-
-  expect tasks.isolated(
-    () => die(6).mean_total(_ => true, die, n => n, limit)
-  ) fails tasks.StopReport { reason: :panic, .. }
+  expect_panic(() => die(6).endings(_ => true, die, limit))
+  expect_panic(() => die(6).mean_total(_ => true, die, n => n, limit))
 }
 
-data Refused { face: Int }
+test "the failure of a caller's function is passed on" {
+  expect die(6).map(n => unless_barred(n, 4)) fails Refused { value: 4 }
+  expect die(6).chain(n => die(unless_barred(n, 4))) fails Refused { value: 4 }
+  expect die(6).given(n => unless_barred(n, 4) > 1) fails Refused { value: 4 }
+  expect die(6).expectation(n => unless_barred(n, 4)) fails Refused { value: 4 }
+  expect die(6).probability(n => unless_barred(n, 4) > 1) fails Refused { value: 4 }
+}
 
-// Returns the face, unless it's the one that's barred.
-fn check(face: Int, barred: Int) -> Int {
-  if face == barred { fail Refused { face } }
-  face
+test "a caller's function never sees an outcome that can't happen" {
+  never_four = Distribution.weighted([(3, 1), (4, 0)])
+  expect never_four.map(n => unless_barred(n, 4)) == Distribution.certain(3)
 }
 
 test "a call fails exactly when its function fails on an outcome that can happen" (
@@ -83,23 +66,23 @@ test "a call fails exactly when its function fails on an outcome that can happen
 ) {
   start = recipe.distribution()
   wanted = if recipe.tickets().has(barred) {
-    "{Refused { face: barred }}"
+    "{Refused { value: barred }}"
   } else {
     "the call succeeded"
   }
 
-  expect complaint(() => start.map(n => check(n, barred))) == wanted
-  expect complaint(() => start.chain(n => Distribution.certain(check(n, barred)))) == wanted
-  expect complaint(() => start.combine(start, (a, _) => check(a, barred))) == wanted
-  expect complaint(() => start.combine(start, (_, b) => check(b, barred))) == wanted
-  expect complaint(() => start.sum_of(2, 0, (sum, n) => sum + check(n, barred))) == wanted
-  expect complaint(() => start.given(n => check(n, barred) == n)) == wanted
-  expect complaint(() => start.probability(n => check(n, barred) > 0)) == wanted
-  expect complaint(() => start.expectation(n => check(n, barred))) == wanted
+  expect complaint(() => start.map(n => unless_barred(n, barred))) == wanted
+  expect complaint(() => start.chain(n => Distribution.certain(unless_barred(n, barred)))) == wanted
+  expect complaint(() => start.combine(start, (a, _) => unless_barred(a, barred))) == wanted
+  expect complaint(() => start.combine(start, (_, b) => unless_barred(b, barred))) == wanted
+  expect complaint(() => start.sum_of(2, 0, (sum, n) => sum + unless_barred(n, barred))) == wanted
+  expect complaint(() => start.given(n => unless_barred(n, barred) == n)) == wanted
+  expect complaint(() => start.probability(n => unless_barred(n, barred) > 0)) == wanted
+  expect complaint(() => start.expectation(n => unless_barred(n, barred))) == wanted
 }
 
 test "a condition's own failure isn't taken for an impossible condition" {
-  expect die(6).given(n => check(n, 6) > 6) fails Refused { face: 6 }
+  expect die(6).given(n => unless_barred(n, 6) > 6) fails Refused { value: 6 }
 }
 
 test "regrouping a chain doesn't change whether it fails" (
@@ -111,12 +94,14 @@ test "regrouping a chain doesn't change whether it fails" (
   left = complaint(() => {
     start
       .chain(a => lookup(first, a).distribution())
-      .chain(b => Distribution.certain(check(b, barred)))
+      .chain(b => Distribution.certain(unless_barred(b, barred)))
   })
 
   right = complaint(() => {
     start.chain(
-      a => lookup(first, a).distribution().chain(b => Distribution.certain(check(b, barred)))
+      a => lookup(first, a)
+        .distribution()
+        .chain(b => Distribution.certain(unless_barred(b, barred)))
     )
   })
 

@@ -1,11 +1,8 @@
 // Tests of playing a rule to its end, on games whose answers are known.
 
 import odds { Distribution, Fraction, MayNeverEnd, Outcome, TooManyStates, add_ints }
+import ./helpers { Refused, refuse }
 import ./model { die }
-
-data Refused { state: Int }
-
-fn refuse<T>(state: Int) -> T fails Refused { fail Refused { state } }
 
 test "rerolling until a 3 or more is the same as being told that it's 3 or more" {
   endings = die(6).endings(roll => roll >= 3, _ => die(6), 2)
@@ -124,20 +121,20 @@ test "a trap is reported with its chance and its first state" {
 test "a trap is only reported if nothing else went wrong" {
   start = Distribution.certain(0)
   expect start.endings(n => n == 1, trap, 3) fails TooManyStates { limit: 3 }
-  expect start.endings(n => n == 1, broken_trap, 4) fails Refused { state: 4 }
-  expect start.endings(n => n == 1 or n == 4 and refuse(n), trap, 4) fails Refused { state: 4 }
+  expect start.endings(n => n == 1, broken_trap, 4) fails Refused { value: 4 }
+  expect start.endings(n => n == 1 or n == 4 and refuse(n), trap, 4) fails Refused { value: 4 }
 }
 
 test "the same goes for a mean total, whose score can fail inside the trap" {
   start = Distribution.certain(0)
   expect start.mean_total(n => n == 1, trap, _ => 1, 3) fails TooManyStates { limit: 3 }
-  expect start.mean_total(n => n == 1, broken_trap, _ => 1, 4) fails Refused { state: 4 }
+  expect start.mean_total(n => n == 1, broken_trap, _ => 1, 4) fails Refused { value: 4 }
   expect start.mean_total(
     n => n == 1,
     trap,
     n => if n == 4 { refuse(n) } else { 1 },
     4,
-  ) fails Refused { state: 4 }
+  ) fails Refused { value: 4 }
 }
 
 test "a trap that has no chance isn't there" {
