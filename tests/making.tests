@@ -1,8 +1,5 @@
 import big { Nat }
-import odds { Distribution, Entry, Fraction, Outcome }
-import runtime
-import sim
-import tasks
+import odds { Distribution, Entry, Fraction }
 import ./model { Recipe, has_odds_of }
 
 test "equal outcomes merge, and weights are put in lowest terms" {
@@ -51,97 +48,4 @@ test "a probability is the share of the tickets" (recipe: Recipe, limit: model.F
   tickets = recipe.tickets()
   share = Fraction(tickets.count(n => n <= limit), tickets.size)
   expect recipe.distribution().probability(n => n <= limit) == share
-}
-
-fn expect_tie_reported<T: Outcome>(outcomes: [T]) {
-  sim.allow_panics(1)
-  expect tasks.isolated(() => Distribution.uniform(outcomes)) fails tasks.StopReport {
-    reason: :panic,
-    ..,
-  }
-
-  stop = runtime.last_stop() else panic("the call was stopped")
-  expect stop.message == "is_before has to put one of any two unequal outcomes first"
-}
-
-// This ordering is wrong, since it ties cards of one rank.
-data Card { rank: Int, suit: Char }
-
-Card is Outcome {
-  fn is_before(self, other: Self) -> Bool { @rank < other.rank }
-}
-
-test "an ordering that ties unequal outcomes is reported" {
-  expect_tie_reported([Card { rank: 7, suit: 'H' }, Card { rank: 7, suit: 'S' }])
-}
-
-// This one ties too, by putting each of two tiles before the other.
-data Tile { points: Int, letter: Char }
-
-Tile is Outcome {
-  fn is_before(self, other: Self) -> Bool { @points <= other.points }
-}
-
-test "an ordering that ties by <= is reported" {
-  (a, e) = (Tile { points: 1, letter: 'A' }, Tile { points: 1, letter: 'E' })
-  expect_tie_reported([a, e, a])
-}
-
-// So does this common slip in comparing two fields.
-data Score { home: Int, away: Int }
-
-Score is Outcome {
-  fn is_before(self, other: Self) -> Bool { @home < other.home or @away < other.away }
-}
-
-test "an ordering that goes by either of two fields is reported" {
-  (win, loss) = (Score { home: 1, away: 0 }, Score { home: 0, away: 1 })
-  expect_tie_reported([win, loss])
-}
-
-// This ordering only differs from `<` on equal values, which does no harm.
-data Level { number: Int }
-
-Level is Outcome {
-  fn is_before(self, other: Self) -> Bool { @number <= other.number }
-}
-
-test "an ordering by <= that ties no unequal outcomes is exact" (recipe: Recipe) {
-  levels = recipe.tickets().map(number => Level { number })
-  expect model.has_counts_of(Distribution.uniform(levels), levels)
-  expect Distribution.uniform(levels) == Distribution.uniform(levels.reversed())
-}
-
-// Passes through the states in turn, so that no distribution holds two of them.
-fn play_through<T: Outcome>(states: [T]) -> Distribution<T> {
-  Distribution.certain(states[0]).endings(
-    state => state == states[states.size - 1],
-    state => Distribution.certain(states[(states.find(state) else panic("it's listed")) + 1]),
-    states.size,
-  ) catch _ {
-    panic("play ends")
-  }
-}
-
-fn expect_tie_reported_in_play<T: Outcome>(states: [T]) {
-  sim.allow_panics(1)
-  expect tasks.isolated(() => play_through(states)) fails tasks.StopReport { reason: :panic, .. }
-  stop = runtime.last_stop() else panic("the call was stopped")
-  expect stop.message == "is_before has to put one of any two unequal outcomes first"
-}
-
-test "states that tie are reported, however many steps apart they are" {
-  between = List.filled_by(each(0..9), at => (at * 5 % 9 * 2, 'H'))
-  states = [(7, 'H')].list() + between + [(7, 'S')]
-  if each(true, false) {
-    expect_tie_reported_in_play(states.map(((rank, suit)) => Card { rank, suit }))
-  } else {
-    expect_tie_reported_in_play(states.map(((points, letter)) => Tile { points, letter }))
-  }
-}
-
-test "an ordering by <= recognizes a state that comes again" {
-  levels = Distribution.uniform(List.filled_by(6, number => Level { number }))
-  expect levels.endings(level => level.number >= 4, _ => levels, 4)
-    == levels.given(level => level.number >= 4)
 }

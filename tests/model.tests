@@ -68,3 +68,12 @@ pub fn chained_tickets(first: [Int], second: fn(Int) -> List<Int>) -> List<Int> 
 pub fn die(sides: Int) -> Distribution<Int> {
   Distribution.uniform(List.filled_by(sides, at => at + 1))
 }
+
+// Two of these often have the same outcomes, and differ only in their weights.
+pub data Coin { heads: Weight, tails: Weight } where heads + tails > 0
+
+pub fn Coin.distribution(self) -> Distribution<Bool> {
+  Distribution.weighted([(false, Int(@heads)), (true, Int(@tails))]) catch _ {
+    panic("a coin has a positive weight")
+  }
+}

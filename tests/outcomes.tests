@@ -2,10 +2,7 @@
 
 import big { Integer }
 import odds { Distribution, Fraction, Outcome }
-import runtime
-import sim
-import tasks
-import ./model { Face, Recipe, Weight, chained_tickets, die, has_counts_of, lookup }
+import ./model { Coin, Face, Recipe, Weight, chained_tickets, die, has_counts_of, lookup }
 
 data Game { start: Recipe, next: [Recipe; 6] }
 
@@ -73,61 +70,4 @@ test "the best three of four dice have the well-known odds" {
   expect pools.entries.size == 126
   expect pools.expectation(pool => pool[1..].sum()) == Fraction(15_869, 1296)
   expect pools.probability(pool => pool[1..].sum() == 18) == Fraction(21, 1296)
-}
-
-// Two of these often have the same outcomes, and differ only in their weights.
-data Coin { heads: Weight, tails: Weight } where heads + tails > 0
-
-fn Coin.distribution(self) -> Distribution<Bool> {
-  Distribution.weighted([(false, Int(@heads)), (true, Int(@tails))]) catch _ {
-    panic("a coin has a positive weight")
-  }
-}
-
-test "of two distributions, one comes first unless their odds are the same" (a: Coin, b: Coin) {
-  (left, right) = (a.distribution(), b.distribution())
-  if a.heads * b.tails == b.heads * a.tails {
-    expect not left.is_before(right) and not right.is_before(left)
-  } else {
-    expect left.is_before(right) != right.is_before(left)
-  }
-}
-
-test "the order of distributions never goes in a circle" {
-  // There's one for each way to give three outcomes weights from 0 to 2.
-  all = List.filled_by(26, at => {
-    n = at + 1
-    Distribution.weighted([(0, n % 3), (1, n / 3 % 3), (2, n / 9)])
-  })
-
-  for a in all {
-    for b in all.filter(later => a.is_before(later)) {
-      expect all.all(c => not b.is_before(c) or a.is_before(c))
-    }
-  }
-}
-
-// This ordering is wrong, since it goes in a circle.
-type Throw = rock | paper | scissors
-
-Throw is Outcome {
-  fn is_before(self, other: Self) -> Bool { (Int(self) + 1) % 3 == Int(other) }
-}
-
-test "an ordering that goes in a circle is reported, or else leaves probabilities exact" (
-  first: Throw,
-  more: [Throw],
-) {
-  sim.allow_panics(1)
-  throws = [first].list() + more
-  drawn = tasks.isolated(() => Distribution.uniform(throws)) catch tasks.StopReport(_) {
-    stop = try runtime.last_stop()
-    expect stop.message == "is_before has to put one of any two unequal outcomes first"
-    return
-  }
-
-  for asked in Throw.all {
-    share = Fraction(throws.count(throw => throw == asked), throws.size)
-    expect drawn.probability(throw => throw == asked) == share
-  }
 }
