@@ -64,7 +64,7 @@ test "a long chain whose odds stay simple keeps small weights" {
   expect position.total == Nat.from_u64(3)
 }
 
-test "a long chain whose odds don't is still exact" {
+test "a long chain whose weights keep growing is exact" {
   var is_alive = Distribution.certain(true)
   for _ in 0..200 {
     is_alive = is_alive.chain(alive => die(6).map(roll => alive and roll > 1))

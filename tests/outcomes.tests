@@ -33,27 +33,31 @@ fn expect_exact_odds<T: Outcome>(game: Game, values: [T]) {
 // The parts have few values, so that outcomes are often equal, or differ only in their last part.
 type Flips = List<Bool> where it.size <= 3
 
-test "lists are exact" (game: Game, values: [Flips; 6]) { expect_exact_odds(game, values) }
-
-test "triples are exact" (game: Game, values: [(Bool, Bool, Bool); 6]) {
+test "lists have exact odds as outcomes" (game: Game, values: [Flips; 6]) {
   expect_exact_odds(game, values)
 }
 
-test "optionals are exact" (game: Game, values: [(Bool?, Face)?; 6]) {
+test "triples have exact odds as outcomes" (game: Game, values: [(Bool, Bool, Bool); 6]) {
   expect_exact_odds(game, values)
 }
 
-test "texts are exact" (game: Game, values: [Text; 6]) { expect_exact_odds(game, values) }
+test "optionals have exact odds as outcomes" (game: Game, values: [(Bool?, Face)?; 6]) {
+  expect_exact_odds(game, values)
+}
 
-test "big integers are exact" (game: Game, faces: [Face; 6]) {
+test "texts have exact odds as outcomes" (game: Game, values: [Text; 6]) {
+  expect_exact_odds(game, values)
+}
+
+test "big integers have exact odds as outcomes" (game: Game, faces: [Face; 6]) {
   expect_exact_odds(game, faces.map(face => Integer.from_int(face).shl(100)))
 }
 
-test "fractions are exact" (game: Game, parts: [(Face, Weight); 6]) {
+test "fractions have exact odds as outcomes" (game: Game, parts: [(Face, Weight); 6]) {
   expect_exact_odds(game, parts.map(((above, below)) => Fraction(above, below + 1)))
 }
 
-test "distributions are exact as outcomes" (game: Game, coins: [Coin; 6]) {
+test "distributions have exact odds as outcomes" (game: Game, coins: [Coin; 6]) {
   expect_exact_odds(game, coins.map(coin => coin.distribution()))
 }
 

@@ -15,7 +15,7 @@ test "each reroll adds the score of the roll that it replaces" {
   expect die(6).mean_total(roll => roll >= 3, _ => die(6), roll => -roll, 2) == Fraction(-3, 4)
 }
 
-test "a total never overflows" {
+test "a game's total never overflows" {
   one = Distribution.certain(1)
   highest = one.mean_total(roll => roll >= 3, _ => die(6), _ => Int.max_value(), 2)
   lowest = one.mean_total(roll => roll >= 3, _ => die(6), _ => Int.min_value(), 2)
@@ -118,14 +118,14 @@ test "a trap is reported with its chance and its first state" {
   } and chance == Fraction(2, 3)
 }
 
-test "a trap is only reported if nothing else went wrong" {
+test "the endings only report a trap if nothing else went wrong" {
   start = Distribution.certain(0)
   expect start.endings(n => n == 1, trap, 3) fails TooManyStates { limit: 3 }
   expect start.endings(n => n == 1, broken_trap, 4) fails Refused { value: 4 }
   expect start.endings(n => n == 1 or n == 4 and refuse(n), trap, 4) fails Refused { value: 4 }
 }
 
-test "the same goes for a mean total, whose score can fail inside the trap" {
+test "a mean total only reports a trap if nothing else went wrong, even in its score" {
   start = Distribution.certain(0)
   expect start.mean_total(n => n == 1, trap, _ => 1, 3) fails TooManyStates { limit: 3 }
   expect start.mean_total(n => n == 1, broken_trap, _ => 1, 4) fails Refused { value: 4 }
@@ -137,7 +137,7 @@ test "the same goes for a mean total, whose score can fail inside the trap" {
   ) fails Refused { value: 4 }
 }
 
-test "a trap that has no chance isn't there" {
+test "a trap that has no chance of being reached isn't reported" {
   expect Distribution.certain(0).endings(n => n == 1, avoided_trap, 4) == Distribution.certain(1)
   expect Distribution.certain(0).mean_total(n => n == 1, avoided_trap, _ => 1, 4) == Fraction(2)
 }

@@ -110,7 +110,7 @@ test "an attack that may miss reads as percentages, and as fractions" {
     == "\{none: 66.6...%, some(3): 33.3...%}"
 }
 
-test "a distribution of optionals can be read as an outcome too" {
+test "a distribution of optionals can be read when it's an outcome" {
   attack = Distribution<Int?>.uniform([none, 3])
   expect Distribution.certain(attack).as_listed_percentages(0)
     == "\{\{none: 1/2, some(3): 1/2}: 100%}"
@@ -141,7 +141,7 @@ test "a fraction reads as long division gives it" (numerator: i32, below: u32, p
   expect reads_as_on_paper(numerator, Int(below) + 1, places)
 }
 
-test "so does each small fraction, where figures that fit are common" {
+test "each small fraction reads as long division gives it, whether or not it fits its places" {
   for numerator in -40..=40 {
     for denominator in 1..=40 {
       for places in 0..=2 { expect reads_as_on_paper(numerator, denominator, places) }

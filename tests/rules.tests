@@ -12,6 +12,16 @@ fn Rule.is_finished(self, state: Int) -> Bool { @finished.any(face => face == st
 fn Rule.step(self, state: Int) -> Distribution<Int> { lookup(@steps, state).distribution() }
 fn Rule.score(self, state: Int) -> Int { lookup(@scores, state) }
 
+// These two give the package's answers.
+
+fn Rule.endings(self, limit: Int) -> Distribution<Int> {
+  @start.distribution().endings(n => @is_finished(n), n => @step(n), limit)
+}
+
+fn Rule.mean_total(self, limit: Int) -> Fraction {
+  @start.distribution().mean_total(n => @is_finished(n), n => @step(n), n => @score(n), limit)
+}
+
 // The model only uses the tickets, and solves its equations by Cramer's rule.
 
 // The states that can be reached from some others, in order.
@@ -70,44 +80,30 @@ fn Rule.chance_of(self, stop: fn(Int) -> Bool) -> Fraction {
 }
 
 fn expect_as_modeled(rule: Rule, limit: Int) {
-  start = rule.start.distribution()
   reached = rule.reached(rule.start.tickets())
   if reached.count(state => not rule.is_finished(state)) > limit {
-    expect start.endings(n => rule.is_finished(n), n => rule.step(n), limit) fails TooManyStates(_)
-    expect start.mean_total(
-      n => rule.is_finished(n),
-      n => rule.step(n),
-      n => rule.score(n),
-      limit,
-    ) fails TooManyStates(_)
+    expect rule.endings(limit) fails TooManyStates(_)
+    expect rule.mean_total(limit) fails TooManyStates(_)
   } else if reached.first_where(state => not rule.can_end(state)) is some(first) {
     refusal = MayNeverEnd { chance: rule.chance_of(state => not rule.can_end(state)), state: first }
-    expect start.endings(n => rule.is_finished(n), n => rule.step(n), limit) fails MayNeverEnd(
-      given
-    ) and given == refusal
-    expect start.mean_total(
-      n => rule.is_finished(n),
-      n => rule.step(n),
-      n => rule.score(n),
-      limit,
-    ) fails MayNeverEnd(given) and given == refusal
+    expect rule.endings(limit) fails MayNeverEnd(given) and given == refusal
+    expect rule.mean_total(limit) fails MayNeverEnd(given) and given == refusal
   } else {
     ends = reached.filter(state => rule.is_finished(state))
-    expect start.endings(n => rule.is_finished(n), n => rule.step(n), limit).probabilities()
+    expect rule.endings(limit).probabilities()
       == ends.map(end => (end, rule.chance_of(state => state == end)))
-    expect start.mean_total(n => rule.is_finished(n), n => rule.step(n), n => rule.score(n), limit)
-      == rule.mean_gain(state => rule.score(state), _ => 0)
+    expect rule.mean_total(limit) == rule.mean_gain(state => rule.score(state), _ => 0)
   }
 }
 
-test "both answers and both refusals agree with the model, at and just under the limit" (
-  rule: Rule,
-) {
+test "play's answers and refusals agree with the model, at and just under the limit" (rule: Rule) {
   needed = rule.reached(rule.start.tickets()).count(state => not rule.is_finished(state))
   for limit in max(needed - 1, 0)..=needed { expect_as_modeled(rule, limit) }
 }
 
-test "each function sees just the states that it may, once each" (rule: Rule) {
+test "play shows each of a caller's functions just the states that it may see, once each" (
+  rule: Rule,
+) {
   var asked = List<Int>(), stepped = List<Int>(), scored = List<Int>()
   _ = rule.start.distribution().mean_total(
     n => {
