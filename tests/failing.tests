@@ -1,14 +1,8 @@
 // Tests of the package's failures, a caller's mistakes, and the failures of a caller's functions.
 
-import odds { Distribution, Fraction, Overflow, add_ints }
-import ./helpers { Refused, expect_panic, unless_barred }
+import odds { Distribution, Fraction, Impossible, Overflow, add_ints }
+import ./helpers { Refused, complaint, expect_panic, unless_barred }
 import ./model { Recipe, die, has_odds_of, lookup }
-
-// Returns what a user reads when a call fails.
-fn complaint<T, E: Shown>(call: fn() -> T fails E) -> Text {
-  _ = call() catch problem { return "{problem}" }
-  "the call succeeded"
-}
 
 test "each failure says what went wrong" {
   expect complaint(() => Distribution.weighted([(7, 1), (8, 0), (9, -5)]))
@@ -39,6 +33,7 @@ test "a negative number of places is the caller's mistake" {
   expect_panic(() => half.as_decimal(places))
   expect_panic(() => half.as_percentage(places))
   expect_panic(() => die(6).as_percentages(places))
+  expect_panic(() => Distribution<Int?>.uniform([none, 3]).as_listed_percentages(places))
 }
 
 test "a negative limit on states is the caller's mistake" {
@@ -83,6 +78,29 @@ test "a call fails exactly when its function fails on an outcome that can happen
 
 test "a condition's own failure isn't taken for an impossible condition" {
   expect die(6).given(n => unless_barred(n, 6) > 6) fails Refused { value: 6 }
+}
+
+test "an inner condition's refusal is passed on unchanged" {
+  // Nothing is higher than a 6.
+  expect die(6).given(roll => {
+    _ = die(6).given(other => other > roll)
+    true
+  }) fails Impossible {}
+}
+
+// The step of this game is the endings of another, which stays at 51 half of the time.
+fn nested_game(inner_limit: Int) -> Distribution<Int> {
+  inner = Distribution.uniform([-1, 51])
+  Distribution.weighted([(-1, 99), (0, 1)]).endings(
+    n => n < 0,
+    _ => inner.endings(n => n < 0, n => Distribution.certain(n), inner_limit),
+    5,
+  )
+}
+
+test "an inner game's refusal is passed on unchanged" {
+  expect complaint(() => nested_game(1)) == "with chance 1/2 play never ends, as from the state 51"
+  expect complaint(() => nested_game(0)) == "more than 0 unfinished states can be reached"
 }
 
 test "regrouping a chain doesn't change whether it fails" (

@@ -1,7 +1,7 @@
 // Tests of playing a rule to its end, on games whose answers are known.
 
 import odds { Distribution, Fraction, MayNeverEnd, Outcome, TooManyStates, add_ints }
-import ./helpers { Refused, refuse }
+import ./helpers { Refused, complaint, refuse }
 import ./model { die }
 
 test "rerolling until a 3 or more is the same as being told that it's 3 or more" {
@@ -174,4 +174,40 @@ test "a monster with 1 to 3 hit points takes 19/12 blows" {
   expect Distribution.uniform([1, 2, 3])
       .mean_total(n => n <= 0, n => Distribution.uniform([n - 1, n - 2]), _ => 1, 3)
     == Fraction(19, 12)
+}
+
+test "states can be optionals, as when an attack is repeated until it hits" {
+  attack = Distribution<Int?>.weighted([(none, 52), (2, 7), (3, 14), (4, 7)])
+  start = Distribution<Int?>.certain(none)
+  expect start.endings(state => state is not none, _ => attack, 1).as_listed_percentages(0)
+    == `{some(2): 25%, some(3): 50%, some(4): 25%}`
+  expect start.mean_total(state => state is not none, _ => attack, _ => 1, 1).as_decimal(3)
+    == "2.857..."
+}
+
+fn leaves_the_table(coins: Int) -> Bool { coins == 0 or coins == 4 }
+
+fn bet(coins: Int) -> Distribution<Int> { Distribution.weighted([(coins + 1, 1), (coins - 1, 2)]) }
+
+test "play can have several starts, one of them finished, and ways back" {
+  start = Distribution.uniform([0, 1, 2, 3])
+  expect "{start.endings(leaves_the_table, bet, 3)}" == `{0: 49/60, 4: 11/60}`
+
+  mean = start.mean_total(leaves_the_table, bet, coins => -coins, 3)
+  expect mean == Fraction(-43, 10)
+  expect mean.as_decimal(1) == "-4.3" and mean.as_decimal(0) == "-4..."
+}
+
+fn two_traps(state: Int) -> Distribution<Int> {
+  match state {
+    1 => Distribution.uniform([-1, 2, 8])
+    2 => Distribution.uniform([-2, 1, 7, 8])
+    else => Distribution.certain(state)
+  }
+}
+
+test "a game with two traps and three endings is refused with the chance of either trap" {
+  start = Distribution.uniform([-3, 1, 2])
+  expect complaint(() => start.mean_total(n => n < 0, two_traps, _ => 1, 4))
+    == "with chance 13/33 play never ends, as from the state 7"
 }

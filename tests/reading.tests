@@ -116,6 +116,13 @@ test "a distribution of optionals can be read when it's an outcome" {
     == "\{\{none: 1/2, some(3): 1/2}: 100%}"
 }
 
+test "brackets in an outcome stay when it's read" {
+  expect Distribution<Text?>.uniform([none, "", "[a]"]).as_listed_fractions()
+    == `{none: 1/3, some(""): 1/3, some("[a]"): 1/3}`
+  expect Distribution<List<List<Int>>>.uniform([[], [[]], [[1], [2]]]).as_listed_fractions()
+    == `{[]: 1/3, [[]]: 1/3, [[1], [2]]: 1/3}`
+}
+
 type Places = Int where 0 <= it <= 40
 
 // A slow model, which divides a digit at a time as on paper, and sees whether anything is left.
