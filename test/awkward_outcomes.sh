@@ -2,14 +2,7 @@
 # Adds the package to a new project, and releases and runs a program with the kinds of outcome and
 # function that the package's own proofs leave out.
 set -eu
-
-package=$PWD
-work=$(mktemp -d)
-trap 'rm -rf "$work"' EXIT
-stet new "$work/user" tool empty
-cd "$work/user"
-stet add "$package" games/odds
-rm -f src/*.tests
+. test/user_project.sh
 
 cat > src/main.stet <<'STET'
 import games/odds { Distribution, Fraction, Outcome, add_ints }

@@ -4,20 +4,7 @@
 import big { Nat }
 import odds { Distribution, Fraction, MayNeverEnd }
 import random
-
-data Wrong { name: Text }
-data TooSlow { name: Text, taken: Duration }
-
-// Each of these takes a fraction of a second, so a slow or busy machine still has time.
-const allowance = 5s
-
-fn check<E>(name: Str, expected: Fraction, answer: fn() -> Fraction fails E) {
-  start = Clock.monotonic()
-  if answer() != expected { fail Wrong { name } }
-  taken = Clock.monotonic() - start
-  Console.print("{name}: {taken}")
-  if taken > allowance { fail TooSlow { name, taken } }
-}
+import ./checks { check_in_time }
 
 const length = 8000
 
@@ -52,30 +39,34 @@ fn Track.mean_by_hand(self, start: Distribution<Int>, per_step: u64, at_goal: u6
 }
 
 fn Track.play(self, name: Str, start: Distribution<Int>) {
-  check("the mean length {name}", @mean_by_hand(start, 1, 0), () => {
-    start.mean_total(left => left <= 0, left => @step(left), _ => 1, length)
+  mean_length = @mean_by_hand(start, 1, 0)
+  check_in_time("the mean length {name}", () => {
+    start.mean_total(left => left <= 0, left => @step(left), _ => 1, length) == mean_length
   })
 
   // A first step that scores nothing can spread play out as well as the start can.
-  check("a first step {name}", @mean_by_hand(start, 1, 0), () => {
-    Distribution.certain(length + 1).mean_total(
+  check_in_time("a first step {name}", () => {
+    mean = Distribution.certain(length + 1).mean_total(
       left => left <= 0,
       left => if left > length { start } else { @step(left) },
       left => if left > length { 0 } else { 1 },
       length + 1,
     )
+
+    mean == mean_length
   })
 
-  check("a trap at the goal {name}", @mean_by_hand(start, 0, 1), () => {
+  chance_of_goal = @mean_by_hand(start, 0, 1)
+  check_in_time("a trap at the goal {name}", () => {
     _ = start.endings(
       left => left < 0,
       left => if left == 0 { Distribution.certain(left) } else { @step(left) },
       length + 1,
     ) catch MayNeverEnd(refusal) {
-      return refusal.chance
+      return refusal.chance == chance_of_goal
     }
 
-    Fraction(0)
+    false
   })
 }
 

@@ -2,20 +2,7 @@
 
 import big { Nat }
 import odds { Distribution, Fraction, MayNeverEnd, TooManyStates }
-
-data Wrong { name: Text }
-data TooSlow { name: Text, taken: Duration }
-
-// Each of these takes a fraction of a second, so a slow or busy machine still has time.
-const allowance = 5s
-
-fn check<E>(name: Str, is_right: fn() -> Bool fails E) {
-  start = Clock.monotonic()
-  if not is_right() { fail Wrong { name } }
-  taken = Clock.monotonic() - start
-  Console.print("{name}: {taken}")
-  if taken > allowance { fail TooSlow { name, taken } }
-}
+import ./checks { Wrong, check_in_time }
 
 fn bet(coins: Int, winning: Int, losing: Int) -> Distribution<Int> {
   Distribution.weighted([(coins + 1, winning), (coins - 1, losing)])
@@ -25,7 +12,7 @@ fn bet(coins: Int, winning: Int, losing: Int) -> Distribution<Int> {
 fn walk(goal: Size) {
   half = goal / 2
   start = Distribution<Int>.certain(half)
-  check("a fair walk to {goal}", () => {
+  check_in_time("a fair walk to {goal}", () => {
     start.endings(n => n == 0 or n == goal, n => bet(n, 1, 1), goal - 1)
         == Distribution<Int>.uniform([0, goal])
       and start.mean_total(n => n == 0 or n == goal, n => bet(n, 1, 1), _ => 1, goal - 1)
@@ -33,7 +20,7 @@ fn walk(goal: Size) {
   })
 
   (nines, tens) = (Nat.from_u64(9).pow(half), Nat.from_u64(10).pow(half))
-  check("a biased walk to {goal}", () => {
+  check_in_time("a biased walk to {goal}", () => {
     endings = start.endings(n => n == 0 or n == goal, n => bet(n, 9, 10), goal - 1)
     endings.probability(n => n == goal) == Fraction.of_big(nines.to_integer(), nines.add(tens))
   })
@@ -76,7 +63,7 @@ fn fight() {
   }
 
   skirmish = Distribution.certain((3, 2))
-  check("3 against 2", () => {
+  check_in_time("3 against 2", () => {
     endings = skirmish.endings(is_over, armies => clash(armies, losses), 6)
     endings.probability(armies => armies.1 == 0) == Fraction(6_610_505, 10_077_696)
       and skirmish.mean_total(is_over, armies => clash(armies, losses), _ => 1, 6)
@@ -91,7 +78,7 @@ fn fight() {
     })
   }
 
-  check("60 against 60", () => {
+  check_in_time("60 against 60", () => {
     endings = battle.endings(is_over, armies => clash(armies, losses), 3600)
     chance = endings.probability(armies => armies.1 == 0)
     endings == by_hand
@@ -102,7 +89,7 @@ fn fight() {
 
 // New states keep coming at both ends of the ordering.
 fn wander() {
-  check("a walk with no walls", () => {
+  check_in_time("a walk with no walls", () => {
     _ = Distribution.certain(0)
         .endings(_ => false, n => bet(n, 1, 1), 200_000) catch TooManyStates(_) {
       return true
@@ -115,7 +102,7 @@ fn wander() {
 // Play starts anywhere, and each state has an ending of its own.
 fn scatter() {
   states = List.filled_by(20_000, at => at + 1)
-  check("a wide start", () => {
+  check_in_time("a wide start", () => {
     endings = Distribution.uniform(states)
       .endings(n => n < 0, n => Distribution.weighted([(-n, 1), (n, n)]), states.size)
     endings == Distribution.uniform(states.map(n => -n))
@@ -126,7 +113,7 @@ fn scatter() {
 fn rounds(name: Str, count: Size, ending: fn(Int) -> Int) {
   (all, longest) = (Nat.from_u64(100).pow(count), Nat.from_u64(99).pow(count))
   exact = Fraction.of_big(all.to_integer().sub(longest.to_integer()).mul_int(100), all)
-  check(name, () => {
+  check_in_time(name, () => {
     mean = Distribution.certain(0).mean_total(
       n => n < 0 or n >= count,
       n => Distribution.weighted([(ending(n), 1), (n + 1, 99)]),
@@ -141,7 +128,7 @@ fn rounds(name: Str, count: Size, ending: fn(Int) -> Int) {
 // A monster has from 1 to 20,000 hit points, and each blow takes 1 or 2.
 fn monster() {
   start = Distribution.uniform(List.filled_by(20_000, at => at + 1))
-  check("a monster of any strength", () => {
+  check_in_time("a monster of any strength", () => {
     blows = start.mean_total(n => n <= 0, n => Distribution.uniform([n - 1, n - 2]), _ => 1, 20_000)
     blows.as_decimal(6) == "6667.222225..."
   })
@@ -150,7 +137,7 @@ fn monster() {
 // Play forks at every third state, and meets again. The weights cancel, so they mustn't be left to
 // grow.
 fn forks(count: Size) {
-  check("forks that meet again", () => {
+  check_in_time("forks that meet again", () => {
     mean = Distribution.certain(0).mean_total(
       n => n == 3 * count,
       n => if n % 3 == 0 {

@@ -2,23 +2,13 @@
 
 import big { Integer, Nat }
 import odds { Distribution, Entry, Fraction }
-
-data Wrong { name: Text }
-data TooSlow { name: Text, taken: Duration }
+import ./checks { check_in_time }
 
 // Each of these takes a few milliseconds, so a slow or busy machine still has time.
 const allowance = 500ms
 
 // This is more than big will parse by default, and far more than a float can hold.
 const digits = 9000
-
-fn check(name: Str, expected: Str, write: fn() -> Text) {
-  start = Clock.monotonic()
-  if write() != expected { fail Wrong { name } }
-  taken = Clock.monotonic() - start
-  Console.print("{name}: {taken}")
-  if taken > allowance { fail TooSlow { name, taken } }
-}
 
 fn main() {
   power = Nat.from_u64(10).pow(digits)
@@ -30,13 +20,23 @@ fn main() {
     Entry { outcome: 1, weight: power },
   ])
 
-  check("a tiny fraction", "0.{"0".repeat(digits - 1)}1", () => tiny.as_decimal(digits))
-  check("a huge fraction", "-{"6".repeat(digits)}.66...", () => huge.as_decimal(2))
-  check("every nine", "99.{"9".repeat(digits - 2)}%", () => nearly_one.as_percentage(digits - 2))
-  check(
-    "all but one nine",
-    "0.{"9".repeat(digits - 1)}...",
-    () => nearly_one.as_decimal(digits - 1),
-  )
-  check("a long shot", "\{0: 0.00...%, 1: 99.99...%}", () => long_shot.as_percentages(2))
+  check_in_time("a tiny fraction", allowance, () => {
+    tiny.as_decimal(digits) == "0.{"0".repeat(digits - 1)}1"
+  })
+
+  check_in_time("a huge fraction", allowance, () => {
+    huge.as_decimal(2) == "-{"6".repeat(digits)}.66..."
+  })
+
+  check_in_time("every nine", allowance, () => {
+    nearly_one.as_percentage(digits - 2) == "99.{"9".repeat(digits - 2)}%"
+  })
+
+  check_in_time("all but one nine", allowance, () => {
+    nearly_one.as_decimal(digits - 1) == "0.{"9".repeat(digits - 1)}..."
+  })
+
+  check_in_time("a long shot", allowance, () => {
+    long_shot.as_percentages(2) == "\{0: 0.00...%, 1: 99.99...%}"
+  })
 }

@@ -2,26 +2,13 @@
 
 import big { Nat }
 import odds { Distribution, Fraction }
-
-data Wrong { name: Text }
-data TooSlow { name: Text, taken: Duration }
-
-// Each of these takes a fraction of a second, so a slow or busy machine still has time.
-const allowance = 5s
-
-fn check<E>(name: Str, is_right: fn() -> Bool fails E) {
-  start = Clock.monotonic()
-  if not is_right() { fail Wrong { name } }
-  taken = Clock.monotonic() - start
-  Console.print("{name}: {taken}")
-  if taken > allowance { fail TooSlow { name, taken } }
-}
+import ./checks { check_in_time }
 
 fn births(count: Size, expected: Str) {
   birth = Distribution.weighted([(false, 9999), (true, 1)])
   (all, healthy) = (Nat.from_u64(10_000).pow(count), Nat.from_u64(9999).pow(count))
   exact = Fraction.of_big(all.to_integer().sub(healthy.to_integer()), all)
-  check("a mutation in {count} births", () => {
+  check_in_time("a mutation in {count} births", () => {
     chance = birth.sum_of(count, false, (a, b) => a or b).probability(is_found => is_found)
     chance == exact and chance.as_percentage(4) == expected
   })
@@ -30,7 +17,7 @@ fn births(count: Size, expected: Str) {
 fn capped_count(count: Size) {
   event = Distribution.weighted([(0, 997), (1, 3)])
   exact = Fraction.of_big(Nat.from_u64(997).pow(count).to_integer(), Nat.from_u64(1000).pow(count))
-  check("a count that's capped at 5", () => {
+  check_in_time("a count that's capped at 5", () => {
     sum = event.sum_of(count, 0, (a, b) => min(a + b, 5))
     sum.entries.size == 6 and sum.probability(n => n == 0) == exact
   })

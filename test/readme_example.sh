@@ -2,14 +2,7 @@
 # Adds the package to a new project, and checks that the README's examples print what their comments
 # say.
 set -eu
-
-package=$PWD
-work=$(mktemp -d)
-trap 'rm -rf "$work"' EXIT
-stet new "$work/user" tool empty
-cd "$work/user"
-stet add "$package" games/odds
-rm -f src/*.tests
+. test/user_project.sh
 
 # The first three samples are whole programs.
 for sample in 1 2 3; do

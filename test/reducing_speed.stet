@@ -4,11 +4,10 @@
 import big { Nat }
 import odds { Distribution, Entry, Fraction, add_ints }
 import random
+import ./checks { TooSlow }
 
 // How many times as long as its yardstick a case may take.
-const allowance = 5
-
-data TooSlow { name: Text, taken: Duration, yardstick: Duration }
+const slack = 5
 
 fn time_of<T, E>(work: fn() -> T fails E) -> Duration {
   start = Clock.monotonic()
@@ -20,13 +19,13 @@ fn time_of<T, E>(work: fn() -> T fails E) -> Duration {
 fn expect_to_keep_up<A, B, E>(name: Str, work: fn() -> A fails E, yardstick: fn() -> B fails E) {
   var taken = time_of(work), needed = time_of(yardstick)
   for _ in 0..4 {
-    if taken <= needed * allowance { break }
+    if taken <= needed * slack { break }
     taken = min(taken, time_of(work))
     needed = min(needed, time_of(yardstick))
   }
 
   Console.print("{name}: {taken} against {needed}")
-  if taken > needed * allowance { fail TooSlow { name, taken, yardstick: needed } }
+  if taken > needed * slack { fail TooSlow { name, taken, allowance: needed * slack } }
 }
 
 const days = 1500
