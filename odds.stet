@@ -2,8 +2,13 @@
 //
 // A distribution gives each outcome a whole-number weight of any size, so odds are never rounded
 // and never overflow.
+//
+// This file has the calls that make a distribution, draw from it, ask about it and play a rule to
+// its end, in that order. reading.stet has those that give its text.
 
 pub module
+
+part reading, joining, terms
 
 must only panic explicitly
 
@@ -43,42 +48,6 @@ pub Distribution<T: Outcome> is Outcome {
   fn is_before(self, other: Self) -> Bool { @entries.is_before(other.entries) }
 }
 
-// A distribution prints as {1: 1/4, 2: 3/4}.
-Distribution<T: Outcome + Shown> is Shown {
-  fn text(self) -> Text {
-    @laid_out(value => "{value}", probability => "{probability}")
-  }
-}
-
-// Returns text such as {0: 50.0%, 1: 33.3...%, 2: 16.6...%}.
-pub fn Distribution.as_percentages<T: Outcome + Shown>(self, places: Size) -> Text {
-  @laid_out(value => "{value}", probability => probability.as_percentage(places))
-}
-
-// Stet won't print an optional or a list of bytes alone, so those outcomes have these two calls.
-// Each outcome looks as it does in `probabilities()`, as in {none: 1/2, some(3): 1/2}.
-pub fn Distribution.as_listed_fractions<T: Outcome + Listable of Shown>(self) -> Text {
-  @laid_out(listed_label, probability => "{probability}")
-}
-
-// Returns text such as {none: 50%, some(3): 50%}.
-pub fn Distribution.as_listed_percentages<T: Outcome + Listable of Shown>(
-  self,
-  places: Size,
-) -> Text {
-  @laid_out(listed_label, probability => probability.as_percentage(places))
-}
-
-// Such a distribution doesn't print even in a list, so as an outcome it supplies that text itself.
-pub Distribution<T: Outcome + Listable of Shown> is Listable {
-  fn in_list(self) -> Text { "[{@as_listed_fractions()}]" }
-}
-
-fn Distribution.laid_out(self, label: fn(T) -> Text, write: fn(Fraction) -> Text) -> Text {
-  parts = @probabilities().map(((value, probability)) => "{label(value)}: {write(probability)}")
-  "\{{parts.join(", ")}}"
-}
-
 // Why some weights don't make a distribution. `negative` has the position of the first such weight.
 pub type InvalidWeights = negative(Int) | nothing_possible
 
@@ -88,30 +57,6 @@ InvalidWeights is Shown {
       :negative(at) => "the weight at position {at} is negative"
       :nothing_possible => "no outcome has a weight above zero"
     }
-  }
-}
-
-// No outcome that can happen meets the condition.
-pub data Impossible {}
-
-Impossible is Shown {
-  fn text(self) -> Text { "no possible outcome meets the condition" }
-}
-
-// More distinct unfinished states can be reached than the limit.
-pub data TooManyStates { limit: Int }
-
-TooManyStates is Shown {
-  fn text(self) -> Text { "more than {@limit} unfinished states can be reached" }
-}
-
-// Play never ends with this chance. `state` is the first, in the ordering, that can be reached and
-// from which no finished state can be.
-pub data MayNeverEnd<T: Outcome> { chance: Fraction, state: T }
-
-MayNeverEnd<T: Outcome + Shown> is Shown {
-  fn text(self) -> Text {
-    "with chance {@chance} play never ends, as from the state {@state}"
   }
 }
 
@@ -293,6 +238,13 @@ pub fn add_ints(a: Int, b: Int) -> Int fails Overflow {
   a.checked_add(b) else fail Overflow {}
 }
 
+// No outcome that can happen meets the condition.
+pub data Impossible {}
+
+Impossible is Shown {
+  fn text(self) -> Text { "no possible outcome meets the condition" }
+}
+
 // Returns the odds once it's known that the outcome meets a condition.
 pub fn Distribution.given<T: Outcome, E>(self, condition: fn(T) -> Bool fails E) -> Distribution<T>
     fails E | Impossible {
@@ -371,6 +323,23 @@ pub fn Distribution.probabilities(self) -> List<(T, Fraction)> {
   @entries.map(entry => (entry.outcome, Fraction.of_big(entry.weight.to_integer(), @total)))
 }
 
+// More distinct unfinished states can be reached than the limit.
+pub data TooManyStates { limit: Int }
+
+TooManyStates is Shown {
+  fn text(self) -> Text { "more than {@limit} unfinished states can be reached" }
+}
+
+// Play never ends with this chance. `state` is the first, in the ordering, that can be reached and
+// from which no finished state can be.
+pub data MayNeverEnd<T: Outcome> { chance: Fraction, state: T }
+
+MayNeverEnd<T: Outcome + Shown> is Shown {
+  fn text(self) -> Text {
+    "with chance {@chance} play never ends, as from the state {@state}"
+  }
+}
+
 // Starts from a state that's drawn from this distribution, and takes steps until a state is
 // finished. Returns the odds of that state. `limit` is how many distinct unfinished states play may
 // be able to reach.
@@ -442,240 +411,4 @@ pub fn Distribution.mean_total<T: Outcome, E>(
   }
 
   play.explore(self, is_finished, step, score, limit).mean_total()
-}
-
-// Brings entries to the one form that their odds have.
-fn normalized<T: Outcome>(take entries: List<Entry<T>>) -> Distribution<T> {
-  proved require total_weight(entries) > 0
-  claim result.has_odds_of(old entries)
-
-  distinct = weights.merged(entries)
-  spec unreduced = distinct
-  reduced = weights.in_lowest_terms(distinct)
-  proof weights.scaling_keeps_odds(unreduced, reduced, weights.common_factor(unreduced))
-  total = weights.add_up(reduced, _ => true)
-  if total.is_zero() { panic("some weight is positive") }
-  Distribution { entries: reduced, total }
-}
-
-// Joins each left outcome with each right one, and multiplies their weights.
-fn paired<T: Outcome, U: Outcome, V: Outcome, E>(
-  lefts: [Entry<T>],
-  rights: [Entry<U>],
-  join: fn(T, U) -> V fails E,
-) -> List<Entry<V>> fails E {
-  claim succeeds
-    == every left in lefts, right in rights { join(left.outcome, right.outcome) succeeds }
-  claim if fails problem {
-    any left in lefts, right in rights {
-      join(left.outcome, right.outcome) fails cause and identical(cause, problem)
-    }
-  }
-
-  claim if succeeds {
-    total_weight(result) == total_weight(lefts) * total_weight(rights)
-  }
-
-  claim if succeeds {
-    every value: V {
-      weight_of(result, value) == paired_weight(lefts, rights, join, value)
-    }
-  }
-
-  var tally = Tally<V>.new()
-  for at, left in lefts {
-    invariant every done in lefts[..at], right in rights {
-      join(done.outcome, right.outcome) succeeds
-    }
-
-    invariant total_weight(tally.entries) == total_weight(lefts[..at]) * total_weight(rights)
-
-    // Each outcome has the weight of the pairs so far that join to make it.
-    invariant every value: V {
-      weight_of(tally.entries, value) == paired_weight(lefts[..at], rights, join, value)
-    }
-
-    row = weights.converted(rights, right => join(left.outcome, right))
-    prove every value: V {
-      weight_of(row, value)
-        == weight_where(rights, right => join(left.outcome, right) returns value)
-    }
-
-    tally.add_scaled(row, left.weight)
-  }
-
-  tally.entries
-}
-
-// Picks a branch by its weight, and draws from it.
-fn mixture<T: Outcome>(branches: [Entry<Distribution<T>>]) -> Distribution<T> {
-  proved require total_weight(branches) > 0
-  claim result.is_mixture(branches)
-
-  // Weights from different branches can only be added once the branches have the same total.
-  common = common_total(branches)
-  var tally = Tally<T>.new()
-  for at, branch in branches {
-    invariant total_weight(tally.entries) == total_weight(branches[..at]) * common.value()
-    invariant every value: T {
-      weight_of(tally.entries, value) == mixed_weight(branches[..at], common.value(), value)
-    }
-
-    scale = branch.weight.mul(exact_quotient(common, branch.outcome.total))
-    prove every value: T {
-      scale.value() * weight_of(branch.outcome.entries, value)
-        == branch.weight.value() * branch.outcome.share_of(common.value(), value)
-    }
-
-    tally.add_scaled(branch.outcome.entries, scale)
-  }
-
-  mixed = normalized(tally.entries)
-  proof mixtures.any_common_total_will_do(mixed, branches, common.value())
-  mixed
-}
-
-// Returns the least common multiple of the branches' totals.
-fn common_total<T: Outcome>(branches: [Entry<Distribution<T>>]) -> Nat {
-  claim mixtures.is_common_total(branches, result.value())
-
-  var common = Nat.from_u64(1)
-  for branch in branches { common = lcm(common, branch.outcome.total) }
-  common
-}
-
-// The claims are written in terms of these definitions, which are never compiled.
-
-// Whether the probability of an outcome is exactly `numerator` over `denominator`.
-pub spec fn Distribution.has_chance(self, value: T, numerator: Int, denominator: Int) -> Bool {
-  denominator > 0 and weight_of(@entries, value) * denominator == numerator * @total.value()
-}
-
-pub spec fn Distribution.is_certainly(self, certain: T) -> Bool {
-  @entries.size == 1 and @entries[0].outcome == certain and @total.value() == 1
-}
-
-// Whether each outcome's probability is its share of the weight of some entries.
-pub spec fn Distribution.has_odds_of(self, entries: [Entry<T>]) -> Bool {
-  every value: T {
-    @has_chance(value, weight_of(entries, value), total_weight(entries))
-  }
-}
-
-// Whether each outcome's probability is the sum, over the branches, of the chance of the branch
-// times the chance that the branch gives that outcome.
-pub spec fn Distribution.is_mixture(self, branches: [Entry<Distribution<T>>]) -> Bool {
-  @is_mixture_over(branches, product_of_totals(branches))
-}
-
-// The same, with the branches' fractions written over a common denominator.
-pub spec fn Distribution.is_mixture_over(
-  self,
-  branches: [Entry<Distribution<T>>],
-  common: Int,
-) -> Bool {
-  every value: T {
-    @has_chance(value, mixed_weight(branches, common, value), total_weight(branches) * common)
-  }
-}
-
-pub spec fn mixed_weight<T: Outcome>(
-  branches: [Entry<Distribution<T>>],
-  common: Int,
-  value: T,
-) -> Int {
-  weighted_sum(branches, branch => branch.share_of(common, value))
-}
-
-// An outcome's probability times `whole`, which has to be a multiple of the total.
-pub spec fn Distribution.share_of(self, whole: Int, value: T) -> Int {
-  whole / @total.value() * weight_of(@entries, value)
-}
-
-pub spec fn product_of_totals<T: Outcome>(branches: [Entry<Distribution<T>>]) -> Int {
-  claim result > 0
-
-  last = branches.last() else return 1
-  product_of_totals(branches[..branches.size - 1]) * last.outcome.total.value()
-}
-
-// The sum of the products of the weights, over the pairs that join to make `value`.
-pub spec fn paired_weight<T: Outcome, U: Outcome, V: Outcome, E>(
-  lefts: [Entry<T>],
-  rights: [Entry<U>],
-  join: fn(T, U) -> V fails E,
-  value: V,
-) -> Int {
-  weighted_sum(lefts, left => weight_where(rights, right => join(left, right) returns value))
-}
-
-pub spec fn listed_weight<T: Outcome>(pairs: [(T, Int)], value: T) -> Int {
-  pairs.sum(pair => if pair.0 == value { pair.1 } else { 0 })
-}
-
-// Some draws in a row, as their sum and the product of their weights.
-pub spec data Series<S: Outcome> { sum: S, weight: Int }
-
-pub spec fn weight_of_sum<S: Outcome>(listed: [Series<S>], value: S) -> Int {
-  listed.sum(series => if series.sum == value { series.weight } else { 0 })
-}
-
-// Whether each outcome's probability is the weight of the series that add up to it, over `whole`.
-pub spec fn Distribution.has_shares(self, listed: [Series<T>], whole: Int) -> Bool {
-  every value: T { @has_chance(value, weight_of_sum(listed, value), whole) }
-}
-
-// The same, for entries that needn't be in lowest terms.
-pub spec fn are_shares<S: Outcome>(entries: [Entry<S>], listed: [Series<S>], whole: Int) -> Bool {
-  whole > 0 and every value: S {
-    weight_of(entries, value) * whole == weight_of_sum(listed, value) * total_weight(entries)
-  }
-}
-
-// Lists each way to make `count` draws in a row, and add them in turn to `zero`. It merges nothing,
-// and leaves out a series in which an addition fails.
-pub spec fn all_series<T: Outcome, S: Outcome, E>(
-  draws: [Entry<T>],
-  count: Int,
-  zero: S,
-  add: fn(S, T) -> S fails E,
-) -> [Series<S>] {
-  decreases count
-
-  if count <= 0 { return [Series { sum: zero, weight: 1 }] }
-  all_series(draws, count - 1, zero, add).flat_map(series => continued(series, draws, add))
-}
-
-// Lists each way to add one more draw to a series.
-pub spec fn continued<T: Outcome, S: Outcome, E>(
-  series: Series<S>,
-  draws: [Entry<T>],
-  add: fn(S, T) -> S fails E,
-) -> [Series<S>] {
-  draws.flat_map(draw => {
-    if add(series.sum, draw.outcome) returns sum {
-      [Series { sum, weight: series.weight * draw.weight.value() }]
-    } else {
-      []
-    }
-  })
-}
-
-pub spec fn can_add<T: Outcome, S: Outcome, E>(
-  listed: [Series<S>],
-  draws: [Entry<T>],
-  add: fn(S, T) -> S fails E,
-) -> Bool {
-  every series in listed, draw in draws { add(series.sum, draw.outcome) succeeds }
-}
-
-pub spec fn adding_can_fail_with<T: Outcome, S: Outcome, E>(
-  listed: [Series<S>],
-  draws: [Entry<T>],
-  add: fn(S, T) -> S fails E,
-  problem: E,
-) -> Bool {
-  any series in listed, draw in draws {
-    add(series.sum, draw.outcome) fails cause and identical(cause, problem)
-  }
 }
