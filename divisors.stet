@@ -77,6 +77,11 @@ fn euclid_steps(large: i128, small: i128) -> Steps {
   steps
 }
 
+// Whether weights that keep growing should be reduced again, given their length now and when they
+// last were. A gcd of long weights costs far more than a draw or a step. Waiting until their length
+// has doubled takes few gcds, and still keeps weights that cancel short.
+pub fn is_due_for_reducing(bits: Int, reduced_bits: Int) -> Bool { bits / 2 >= reduced_bits }
+
 // Returns the least common multiple of two positive numbers.
 internal fn lcm(a: Nat, b: Nat) -> Nat {
   proved require a.value() > 0, b.value() > 0

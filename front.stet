@@ -1,6 +1,7 @@
 // The move from the start to wherever play has got, as states are taken out.
 
 import big { Integer, Nat }
+import ./divisors { is_due_for_reducing }
 import ./moves { Move, Values, the_start }
 
 // This move may pass through every state, and have most of them as targets. So it can't afford to
@@ -93,12 +94,13 @@ fn Front.join(edit self) {
   @scale = Nat.from_u64(1)
   @resting.add_share(replace(edit @active, no_move()), @scale)
   @multiplied = 0
+  @reduce_if_due()
+}
 
-  // Waiting until the length has doubled takes few gcds, and still keeps weights that cancel short.
-  if @resting.total().bit_length() / 2 >= @reduced_bits {
-    @resting.reduce()
-    @reduced_bits = @resting.total().bit_length()
-  }
+fn Front.reduce_if_due(edit self) {
+  if not is_due_for_reducing(@resting.total().bit_length(), @reduced_bits) { return }
+  @resting.reduce()
+  @reduced_bits = @resting.total().bit_length()
 }
 
 pub fn Front.into_move(take self) -> Move {

@@ -65,6 +65,18 @@ fn paired<T: Outcome, U: Outcome, V: Outcome, E>(
   tally.entries
 }
 
+// The odds of a sum between its draws, which needn't be in lowest terms. `reduced_bits` is the
+// length of the longest weight when they last were.
+data RunningSum<S: Outcome> { entries: List<Entry<S>>, reduced_bits: Int = 0 }
+
+fn RunningSum.reduce_if_due(edit self) {
+  proved require total_weight(@entries) > 0
+
+  if not is_due_for_reducing(weights.bit_length(@entries), @reduced_bits) { return }
+  @entries = normalized(replace(edit @entries, [])).entries
+  @reduced_bits = weights.bit_length(@entries)
+}
+
 // Picks a branch by its weight, and draws from it.
 fn mixture<T: Outcome>(branches: [Entry<Distribution<T>>]) -> Distribution<T> {
   proved require total_weight(branches) > 0

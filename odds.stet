@@ -13,7 +13,7 @@ part reading, joining, terms
 must only panic explicitly
 
 import big { Integer, Nat }
-import ./divisors { exact_quotient, lcm }
+import ./divisors { exact_quotient, is_due_for_reducing, lcm }
 import ./fraction
 import ./labels { listed_label }
 import ./outcome { is_totally_ordered }
@@ -202,32 +202,36 @@ pub fn Distribution.sum_of<T: Outcome, S: Outcome, E>(
   }
 
   spec start = zero
-  var sum = Distribution.certain(zero).entries, reduced_bits = 0
+  var sum = RunningSum { entries: Distribution.certain(zero).entries }
   for done in 0..count {
     invariant every earlier in 0..done {
       can_add(all_series(@entries, earlier, start, add), @entries, add)
     }
 
     // The sum so far has the odds of listing every series of the draws so far.
-    invariant are_shares(sum, all_series(@entries, done, start, add), @total.value().power(done))
+    invariant are_shares(
+      sum.entries,
+      all_series(@entries, done, start, add),
+      @total.value().power(done),
+    )
 
-    spec before = sum
+    spec before = sum.entries
     spec whole = @total.value().power(done)
     proof sums.series_have_weight(@entries, done, start, add)
     proof sums.same_outcomes(before, all_series(@entries, done, start, add), whole)
-    sum = weights.merged(paired(sum, @entries, add))
-
-    // A gcd of long weights costs far more than a draw. Waiting until their length has doubled
-    // takes few of them, and still keeps weights that cancel short.
-    if weights.bit_length(sum) / 2 >= reduced_bits {
-      sum = normalized(sum).entries
-      reduced_bits = weights.bit_length(sum)
-    }
-
-    proof sums.one_more_draw(before, all_series(@entries, done, start, add), whole, self, add, sum)
+    sum.entries = weights.merged(paired(sum.entries, @entries, add))
+    sum.reduce_if_due()
+    proof sums.one_more_draw(
+      before,
+      all_series(@entries, done, start, add),
+      whole,
+      self,
+      add,
+      sum.entries,
+    )
   }
 
-  normalized(sum)
+  normalized(sum.entries)
 }
 
 // The addition of Ints for `sum_of` and `combine`. It fails where `+` would panic.
