@@ -12,7 +12,8 @@ pub type Front {
   resting: Move,
   scale: Nat,
   active: Move,
-  // How many numbers have been multiplied since the two parts were last joined.
+  // How many numbers have been multiplied since the two parts were last joined. An Int would
+  // hold this, but as an i128 it needs no proof that it never overflows.
   multiplied: i128 = 0,
   // The length of the total when it was last reduced.
   reduced_bits: Int = 0,
@@ -33,7 +34,7 @@ pub fn Front.new(take start: Move) -> Front {
   Front { resting: start, scale: Nat.from_u64(1), active: no_move() }
 }
 
-// Wherever play would stop at `state`, makes it carry on with `onward`.
+// Does for the whole front what `Move.pass_through` does for a move.
 pub fn Front.pass_through(edit self, state: Int, onward: Move) {
   claim every values: Values {
     if (old self).balances(values) and onward.balances(state, values) { @balances(values) }
@@ -46,7 +47,7 @@ pub fn Front.pass_through(edit self, state: Int, onward: Move) {
   }
 
   @wake(state)
-  @carry_on(state, onward)
+  @pass_active_through(state, onward)
   if @multiplied / patience > @resting.weights.size { @join() }
 }
 
@@ -67,7 +68,9 @@ fn Front.wake(edit self, state: Int) {
   prove every values: Values { @surplus(values) == before.surplus(values) }
 }
 
-fn Front.carry_on(edit self, state: Int, onward: Move) {
+// Passes only the active part through a state. The scale grows as that part's total does, so that
+// the resting part keeps its share.
+fn Front.pass_active_through(edit self, state: Int, onward: Move) {
   claim every values: Values {
     if (old self).balances(values) and onward.balances(state, values) { @balances(values) }
   }
@@ -79,7 +82,7 @@ fn Front.carry_on(edit self, state: Int, onward: Move) {
         or (old @active).weights.has(state) and onward.weights.has(target))
   }
 
-  growth = @active.carry_on(state, onward)
+  growth = @active.pass_through_unreduced(state, onward)
   if growth.to_u64() == 1 { return }
   @scale = @scale.mul(growth)
   @multiplied += @active.weights.size
@@ -91,8 +94,8 @@ fn Front.join(edit self) {
   claim every values: Values { @surplus(values) == @resting.surplus(the_start, values) }
 
   @resting.multiply(@scale)
+  @resting.add_share(replace(edit @active, no_move()), share: Nat.from_u64(1))
   @scale = Nat.from_u64(1)
-  @resting.add_share(replace(edit @active, no_move()), @scale)
   @multiplied = 0
   @reduce_if_due()
 }

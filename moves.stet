@@ -94,7 +94,8 @@ fn Move.per_weight(self, amount: Integer) -> Fraction {
   Fraction.of_big(amount, total)
 }
 
-// Wherever this move would stop at `state`, makes it carry on with `onward`.
+// Wherever this move would stop at `state`, makes it carry on with `onward`. If that makes the
+// total grow, it reduces the weights.
 pub fn Move.pass_through(edit self, state: Int, onward: Move) {
   claim every values: Values, from: Int {
     if (old self).balances(from, values) and onward.balances(state, values) {
@@ -108,11 +109,12 @@ pub fn Move.pass_through(edit self, state: Int, onward: Move) {
         or (old @weights).has(state) and onward.weights.has(target))
   }
 
-  if @carry_on(state, onward).to_u64() != 1 { @reduce() }
+  if @pass_through_unreduced(state, onward).to_u64() != 1 { @reduce() }
 }
 
-// The same, but it doesn't reduce the weights. Returns how many times as large their total became.
-pub fn Move.carry_on(edit self, state: Int, onward: Move) -> Nat {
+// Passes through a state, and leaves any reducing to the caller. Returns how many times as large
+// the total became.
+pub fn Move.pass_through_unreduced(edit self, state: Int, onward: Move) -> Nat {
   claim every values: Values, from: Int {
     if onward.balances(state, values) {
       @surplus(from, values) == result.value() * (old self).surplus(from, values)
