@@ -202,13 +202,11 @@ pub fn Move.reduce(edit self) {
 
   claim every target: Int { @weights.has(target) == (old @weights).has(target) }
 
-  // Only the weights of these entries matter.
-  var parts = @weights.map((target, weight) => Entry { outcome: target, weight })
-  parts.push(Entry { outcome: 0, weight: @score.magnitude })
-  if parts.all(part => part.weight.is_zero()) { return }
-  common = weights.find_common_factor(parts)
+  entries = @weights.map((target, weight) => Entry { outcome: target, weight })
+  if entries.all(entry => entry.weight.is_zero()) { return }
+  common = weights.find_common_factor(entries, shared_with: @score.magnitude)
   if common.to_u64() == 1 { return }
-  proof weights.common_factor_divides_all(parts)
+  proof weights.shared_factor_divides_all(entries, @score.magnitude.value())
   @divide(common)
 }
 

@@ -35,3 +35,11 @@ test "targets that have the same stand-in merge" {
   move = move_of([(1, 1), (2, 2), (3, 4)], 5)
   expect move.redirected(Map.of_pairs([(1, 9), (3, 9)])) == move_of([(9, 5), (2, 2)], 5)
 }
+
+test "reducing a move only takes out a factor that its score has too" {
+  (score, factor) = each((0, 12), (-24, 12), (8, 4), (-9, 3), (5, 1))
+  var move = move_of([(0, 12), (1, 36), (2, 24)], score)
+  move.reduce()
+  unit = u64(12 / factor)
+  expect move == move_of([(0, unit), (1, 3 * unit), (2, 2 * unit)], score / factor)
+}

@@ -94,16 +94,20 @@ internal fn in_lowest_terms<T: Outcome>(take entries: List<Entry<T>>) -> List<En
   reduced
 }
 
-internal fn find_common_factor<T: Outcome>(entries: [Entry<T>]) -> Nat {
+// Returns the greatest common divisor of the weights, and of `shared_with` if that's given.
+internal fn find_common_factor<T: Outcome>(
+  entries: [Entry<T>],
+  shared_with: Nat = Nat.zero(),
+) -> Nat {
   proved require total_weight(entries) > 0
-  claim result.value() == common_factor(entries)
+  claim result.value() == gcd_of(shared_with.value(), common_factor(entries))
 
-  proof common_factor_divides_all(entries)
-  spec factor = common_factor(entries)
-  var common = Nat.zero()
+  proof shared_factor_divides_all(entries, shared_with.value())
+  spec factor = gcd_of(shared_with.value(), common_factor(entries))
+  var common = copy shared_with
   for at, entry in entries {
     // `common` never loses the true factor, and divides each weight so far.
-    invariant divides(factor, common.value())
+    invariant divides(factor, common.value()), is_multiple(shared_with.value(), common.value())
     invariant every done in entries[..at] { is_multiple(done.weight.value(), common.value()) }
 
     proof narrowing_keeps_divisors(entries[..at], common.value(), entry.weight.value(), factor)
@@ -121,6 +125,11 @@ internal fn find_common_factor<T: Outcome>(entries: [Entry<T>]) -> Nat {
   }
 
   proof common_divisor_divides_factor(entries, common.value())
+  proof divisors.common_divisor_divides_gcd(
+    shared_with.value(),
+    common_factor(entries),
+    common.value(),
+  )
   common
 }
 

@@ -51,6 +51,18 @@ pub proof fn common_factor_divides_all<T: Outcome>(entries: [Entry<T>]) {
   }
 }
 
+// The same goes for the part of that factor which another number shares.
+pub proof fn shared_factor_divides_all<T: Outcome>(entries: [Entry<T>], other: Int) {
+  require total_weight(entries) > 0, other >= 0
+
+  spec factor = gcd_of(other, common_factor(entries))
+  claim divides(factor, other), divides(factor, common_factor(entries))
+  claim every entry in entries { divides(factor, entry.weight.value()) }
+
+  common_factor_divides_all(entries)
+  divisors.gcd_divides_both(other, common_factor(entries))
+}
+
 pub proof fn scaling_keeps_odds<T: Outcome>(large: [Entry<T>], small: [Entry<T>], factor: Int) {
   require is_scaled_up(large, small, factor)
   claim total_weight(large) == total_weight(small) * factor
