@@ -152,7 +152,9 @@ pub fn Chart.endings(self) -> Distribution<T> fails MayNeverEnd<T> {
   claim if @is_complete() and fails refusal { @rule.has_refusal(refusal) }
 
   @refuse_traps()
-  whole = @play_until(Set(), Map())
+
+  // The answer tells the endings apart, so none can stand in for another.
+  whole = @play_to_end(trapped: Set(), stand_ins: Map())
   endings = @odds_of(whole)
   proof if @is_complete() { endings_are_right(self, whole, endings) }
   endings
@@ -163,8 +165,8 @@ pub fn Chart.mean_total(self) -> Fraction fails MayNeverEnd<T> {
   claim if @is_complete() and fails refusal { @rule.has_refusal(refusal) }
 
   @refuse_traps()
-  stand_ins = @stand_ins(Set())
-  whole = @play_until(Set(), stand_ins)
+  stand_ins = @stand_ins(trapped: Set())
+  whole = @play_to_end(trapped: Set(), stand_ins: stand_ins)
   mean = whole.mean_score()
   proof if @is_complete() { mean_total_is_right(self, stand_ins, whole, mean) }
   mean
@@ -180,32 +182,24 @@ fn Chart.refuse_traps(self) fails MayNeverEnd<T> {
 
   // Stopping at the trapped states too gives the chance of reaching one.
   stand_ins = @stand_ins(trapped)
-  whole = @play_until(trapped, stand_ins)
+  whole = @play_to_end(trapped, stand_ins)
   refusal = MayNeverEnd { chance: whole.chance_of(trapped), state }
   proof if @is_complete() { refusal_is_true(self, trapped, stand_ins, whole, refusal) }
   fail refusal
 }
 
-// Lets one trapped state stand in for all of those, and one finished state for all of those. Play
-// then needn't keep a long weight for each, where the answer doesn't tell them apart.
+// Maps each trapped state to the first trapped one, and each finished state to the first finished
+// one. A mean total or a chance of never ending doesn't depend on which of them play stops at, and
+// this way play keeps two long weights, and not one for each state.
 fn Chart.stand_ins(self, trapped: Set<Int>) -> Map<Int, Int> {
   claim @are_alike(result, trapped)
 
-  var stand_ins = Map<Int, Int>(), trap: Int? = none, ending: Int? = none
-  for number in 0..@states.outcomes.size {
-    invariant @are_alike(stand_ins, trapped)
-    invariant if trap is some(first) { 0 <= first < number and trapped.has(first) }
-    invariant if ending is some(first) {
-      0 <= first < number and not trapped.has(first) and not @moves.has(first)
-    }
-
-    if trapped.has(number) {
-      stand_ins[number] = trap else number
-      trap = trap else number
-    } else if not @moves.has(number) {
-      stand_ins[number] = ending else number
-      ending = ending else number
-    }
+  numbers = List.filled_by(@states.outcomes.size, number => Int(number))
+  traps = numbers.filter(number => trapped.has(number))
+  endings = numbers.filter(number => not trapped.has(number) and not @moves.has(number))
+  var stand_ins = Map<Int, Int>()
+  for group in [traps, endings] {
+    for number in group { stand_ins[number] = group[0] }
   }
 
   stand_ins
@@ -213,7 +207,7 @@ fn Chart.stand_ins(self, trapped: Set<Int>) -> Map<Int, Int> {
 
 // Returns one move that goes from the start until a state is finished or trapped, and then to that
 // state's stand-in if it has one.
-fn Chart.play_until(self, trapped: Set<Int>, stand_ins: Map<Int, Int>) -> Move {
+fn Chart.play_to_end(self, trapped: Set<Int>, stand_ins: Map<Int, Int>) -> Move {
   proved require @are_alike(stand_ins, trapped)
   claim @is_played_by(result, trapped, stand_ins)
 
