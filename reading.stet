@@ -28,11 +28,6 @@ pub fn Distribution.as_listed_percentages<T: Outcome + Listable of Shown>(
   @laid_out(listed_label, probability => probability.as_percentage(places))
 }
 
-// Such a distribution doesn't print even in a list, so as an outcome it supplies that text itself.
-pub Distribution<T: Outcome + Listable of Shown> is Listable {
-  fn in_list(self) -> Text { "[{@as_listed_fractions()}]" }
-}
-
 fn Distribution.laid_out(self, label: fn(T) -> Text, write: fn(Fraction) -> Text) -> Text {
   parts = @probabilities().map(((value, probability)) => "{label(value)}: {write(probability)}")
   "\{{parts.join(", ")}}"

@@ -123,6 +123,28 @@ test "brackets in an outcome stay when it's read" {
     == `{[]: 1/3, [[]]: 1/3, [[1], [2]]: 1/3}`
 }
 
+test "each of the package's Listable types prints as its label in one pair of brackets" {
+  attack = Distribution<Int?>.uniform([none, 3])
+  expect "{attack.entries[1].outcome.in_list()}" == "[some(3)]"
+  expect "{[1, 2].list().in_list()}" == "[[1, 2]]"
+  expect attack.in_list() == `[{none: 1/2, some(3): 1/2}]`
+}
+
+data Weapon { damage: Distribution<Int?> }
+
+Weapon is Outcome {
+  fn is_before(self, other: Self) -> Bool { @damage.is_before(other.damage) }
+}
+
+Weapon is Listable {
+  fn in_list(self) -> Text { @damage.in_list() }
+}
+
+test "a user's own type can be given a label" {
+  sword = Weapon { damage: Distribution<Int?>.uniform([none, 3]) }
+  expect Distribution.certain(sword).as_listed_fractions() == `{{none: 1/2, some(3): 1/2}: 1}`
+}
+
 type Places = Int where 0 <= it <= 40
 
 // A slow model, which divides a digit at a time as on paper, and sees whether anything is left.
