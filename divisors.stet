@@ -136,19 +136,15 @@ pub proof fn common_divisor_divides_gcd(a: Int, b: Int, divisor: Int) {
   gcd_scales(a / divisor, b / divisor, divisor)
 }
 
-spec fn absolute(n: Int) -> Int {
-  if n < 0 { -n } else { n }
-}
-
 // Steps never lose a common divisor.
 proof fn steps_keep_divisors(x: Int, y: Int, a: Int, b: Int, c: Int, d: Int) {
   require x != 0 or y != 0
 
-  spec common = gcd_of(absolute(x), absolute(y))
-  claim divides(common, gcd_of(absolute(x * a + y * b), absolute(x * c + y * d)))
+  spec common = gcd_of(x.abs(), y.abs())
+  claim divides(common, gcd_of((x * a + y * b).abs(), (x * c + y * d).abs()))
 
-  gcd_divides_both(absolute(x), absolute(y))
-  common_divisor_divides_gcd(absolute(x * a + y * b), absolute(x * c + y * d), common)
+  gcd_divides_both(x.abs(), y.abs())
+  common_divisor_divides_gcd((x * a + y * b).abs(), (x * c + y * d).abs(), common)
 }
 
 // Nor can they add one if other steps undo them.
@@ -157,7 +153,7 @@ proof fn reversible_steps_keep_gcd(steps: Steps, x: Int, y: Int) {
 
   spec first = x * steps.a + y * steps.b
   spec second = x * steps.c + y * steps.d
-  claim gcd_of(absolute(first), absolute(second)) == gcd_of(x, y)
+  claim gcd_of(first.abs(), second.abs()) == gcd_of(x, y)
 
   spec sign = steps.a * steps.d - steps.b * steps.c
 

@@ -1,6 +1,6 @@
 // Gives each distinct outcome a number, using only `==` and its ordering.
 
-import ./outcome { Outcome, is_totally_ordered }
+import ./outcome { Outcome, is_totally_ordered, tie_message }
 
 // An outcome's number is its position in `outcomes`. Each is also in one of the runs, which are
 // sorted. Their sizes are distinct powers of two, so there are few to search, and adding an outcome
@@ -58,9 +58,7 @@ fn Numbering.find(self, wanted: T) -> Int? {
 
     next = run.get(at) else continue
     if next.outcome == wanted { return next.number }
-    if not comes_first(wanted, next.outcome) {
-      panic("is_before has to put one of any two unequal outcomes first")
-    }
+    if not comes_first(wanted, next.outcome) { panic(tie_message) }
   }
 
   none

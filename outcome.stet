@@ -11,6 +11,9 @@ pub trait Outcome: Equal + Copy + Owned {
   is_before(self, other: Self) -> Bool uses nothing
 }
 
+// What a call panics with when it meets two unequal outcomes or states that tie.
+pub const tie_message = "is_before has to put one of any two unequal outcomes first"
+
 Int is Outcome {
   fn is_before(self, other: Self) -> Bool { self < other }
 }

@@ -4,7 +4,7 @@ part proofs/weights
 
 import big { Nat }
 import ./divisors { divides, exact_quotient, gcd, gcd_of }
-import ./outcome { Outcome, is_strictly_before }
+import ./outcome { Outcome, is_strictly_before, tie_message }
 
 pub data Entry<T: Outcome> { outcome: T, weight: Nat }
 
@@ -65,7 +65,7 @@ pub fn merged<T: Outcome>(take entries: List<Entry<T>>) -> List<Entry<T>> {
 
       // Merging outcomes that tie would change the odds, and keeping both would break `==`.
       if not last.outcome.is_before(entry.outcome) or entry.outcome.is_before(last.outcome) {
-        panic("is_before has to put one of any two unequal outcomes first")
+        panic(tie_message)
       }
     }
 
