@@ -2,7 +2,7 @@
 
 import big { Integer, Nat }
 import ./divisors { exact_quotient, gcd, gcd_of }
-import ./figures { figure_of, true_figure, units_in }
+import ./figures { figure_of, true_figure, units_in, written }
 
 // A fraction of any size. It's in lowest terms, so `==` compares values.
 pub type Fraction { pub readonly numerator: Integer, pub readonly denominator: Nat }
@@ -84,6 +84,10 @@ pub fn Fraction.as_decimal(self, places: Size) -> Text {
 // Returns text such as 59.04% or 66.66...%, which is marked as `as_decimal` is.
 pub fn Fraction.as_percentage(self, places: Size) -> Text {
   claim result.bytes == figure_of(100 * @numerator.value(), @denominator.value(), places) + ['%']
+
+  // The digits that are read are those of `percent_units`, with or without the mark.
+  spec digits = written(@numerator.value() < 0, @percent_units(places), places)
+  claim result.bytes == digits + ['%'] or result.bytes == digits + ['.', '.', '.'] + ['%']
 
   "{true_figure(@numerator.mul_int(100), @denominator, places)}%"
 }

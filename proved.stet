@@ -184,6 +184,7 @@ pub proof fn other_figures_are_marked(fraction: Fraction, places: Size) {
 }
 
 // The better of two chances never reads as the worse, and neither reads below 0% or above 100%.
+// This is about the text, since `as_percentage` claims that its digits spell `percent_units`.
 pub proof fn chances_read_in_order(worse: Fraction, better: Fraction, places: Size) {
   require worse.numerator.value() >= 0, better.numerator.value() <= better.denominator.value()
   require worse.numerator.value() * better.denominator.value()
@@ -448,7 +449,8 @@ pub fn reading_is_safe(
   _ = optionals.as_listed_percentages(places)
 }
 
-// Playing comes to an end too, even if the rule has infinitely many states.
+// Playing comes to an end too. The tables are finite, so this doesn't cover a rule with infinitely
+// many states. That the limit stops one of those is only tested.
 pub fn playing_ends<T: Outcome + Key>(start: Distribution<T>, game: Game<T>, limit: Int) {
   require limit >= 0
   claim terminates
