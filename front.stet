@@ -93,10 +93,17 @@ fn Front.join(edit self) {
   claim @is_like(old self), @active.weights.is_empty()
   claim every values: Values { @surplus(values) == @resting.surplus(the_start, values) }
 
+  spec before = self
   @resting.multiply(@scale)
   @resting.add_share(replace(edit @active, no_move()), share: Nat.from_u64(1))
   @scale = Nat.from_u64(1)
   @multiplied = 0
+
+  // The one part now does what the two did.
+  prove every values: Values {
+    @resting.surplus(the_start, values) == before.surplus(values)
+  }
+
   @reduce_if_due()
 }
 

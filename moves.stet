@@ -207,7 +207,11 @@ pub fn Move.reduce(edit self) {
   common = weights.find_common_factor(entries, shared_with: @score.magnitude)
   if common.to_u64() == 1 { return }
   proof weights.shared_factor_divides_all(entries, @score.magnitude.value())
+  spec before = self
   @divide(common)
+  prove every values: Values, from: Int {
+    before.surplus(from, values) == common.value() * @surplus(from, values)
+  }
 }
 
 fn Move.divide(edit self, common: Nat) {

@@ -102,22 +102,30 @@ internal fn find_common_factor<T: Outcome>(
   proved require total_weight(entries) > 0
   claim result.value() == gcd_of(shared_with.value(), common_factor(entries))
 
-  proof shared_factor_divides_all(entries, shared_with.value())
-  spec factor = gcd_of(shared_with.value(), common_factor(entries))
+  spec other = shared_with.value()
+  proof shared_factor_divides_all(entries, other)
+  spec factor = gcd_of(other, common_factor(entries))
   var common = copy shared_with
   for at, entry in entries {
     // `common` never loses the true factor, and divides each weight so far.
-    invariant divides(factor, common.value()), is_multiple(shared_with.value(), common.value())
+    invariant divides(factor, common.value()), is_multiple(other, common.value())
     invariant every done in entries[..at] { is_multiple(done.weight.value(), common.value()) }
 
-    proof narrowing_keeps_divisors(entries[..at], common.value(), entry.weight.value(), factor)
+    proof narrowing_keeps_divisors(
+      entries[..at],
+      other,
+      common.value(),
+      entry.weight.value(),
+      factor,
+    )
     common = gcd(entry.weight, common)
 
     // Neighbors often share a huge factor that the whole list doesn't, as 2^n, 2^(n-1) * 3 and so
     // on do. Taking it out bit by bit would cost a long division for each weight.
     if at == 1 and common.to_u64() != 1 {
       mixed = scrambled_sum(entries)
-      proof narrowing_keeps_divisors(entries[..2], common.value(), mixed.value(), factor)
+      proof divisors.dividing_is_transitive(factor, common_factor(entries), mixed.value())
+      proof narrowing_keeps_divisors(entries[..2], other, common.value(), mixed.value(), factor)
       common = gcd(mixed, common)
     }
 
@@ -125,11 +133,7 @@ internal fn find_common_factor<T: Outcome>(
   }
 
   proof common_divisor_divides_factor(entries, common.value())
-  proof divisors.common_divisor_divides_gcd(
-    shared_with.value(),
-    common_factor(entries),
-    common.value(),
-  )
+  proof divisors.common_divisor_divides_gcd(other, common_factor(entries), common.value())
   common
 }
 

@@ -5,18 +5,21 @@ part of weights
 // The same as `divides`, except that zero is a multiple of zero.
 spec fn is_multiple(n: Int, of: Int) -> Bool { n == 0 or divides(of, n) }
 
-// Taking a gcd with one more multiple of `factor` keeps that factor, and still divides the weights.
+// Taking a gcd with one more multiple of `factor` keeps that factor, and still divides the weights
+// and `other`.
 proof fn narrowing_keeps_divisors<T: Outcome>(
   done: [Entry<T>],
+  other: Int,
   common: Int,
   next: Int,
   factor: Int,
 ) {
   require common >= 0, next >= 0, divides(factor, common), divides(factor, next)
   require every entry in done { is_multiple(entry.weight.value(), common) }
+  require is_multiple(other, common)
 
   spec narrowed = gcd_of(next, common)
-  claim divides(factor, narrowed), is_multiple(next, narrowed)
+  claim divides(factor, narrowed), is_multiple(next, narrowed), is_multiple(other, narrowed)
   claim every entry in done { is_multiple(entry.weight.value(), narrowed) }
 
   divisors.common_divisor_divides_gcd(next, common, factor)
