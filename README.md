@@ -1,18 +1,23 @@
 # odds
-Exact probability distributions over any type of outcome. Each outcome has a whole-number weight of any size, kept in lowest terms, so the odds are never rounded and never overflow.
+This is a Stet package that works out exact odds for anything with finitely many outcomes. A board game designer can use it to balance dice rules, and a genetics tutor to find the chance that a trait is inherited.
 
-Add the package with `stet add PATH/TO/THIS/FOLDER games/odds`, and then:
+You start from a *distribution*, which lists the outcomes that can happen and gives each a whole-number weight. You then add up draws, chain one draw to the next or apply a condition, and ask for a probability or a mean. The weights can be of any size, so every answer is an exact fraction, which is never rounded and never overflows.
+
+## Working out the odds
+Add the package with `stet add PATH/TO/THIS/FOLDER games/odds`. This program then asks three questions about dice, and prints the answers that are in its comments:
 
 ```stet
 import games/odds { Distribution, add_ints }
 
 fn main() {
   die = Distribution.uniform([1, 2, 3, 4, 5, 6])
+
+  // How often do three dice make 15 or more, and what's their mean total when they do?
   three_dice = die.sum_of(3, 0, add_ints)
   Console.print("{three_dice.probability(total => total >= 15)}")  // 5/54
   Console.print("{three_dice.given(total => total >= 15).expectation(total => total)}")  // 63/4
 
-  // Roll again after a 1 or a 2.
+  // How often does a die show 4 or more, if a 1 or a 2 is rolled again once?
   rerolled = die.chain(roll => if roll <= 2 { die } else { Distribution.certain(roll) })
   Console.print("{rerolled.map(roll => roll >= 4)}")  // {false: 1/3, true: 2/3}
 }
@@ -151,51 +156,41 @@ The ordering has to work as `<` does, and is then called *valid*. Only neighbori
 When a mistake goes unnoticed, the probability of any condition is still exact. But an outcome may be listed twice, with a part of its chance each time, and `==` may miss that two distributions have the same odds. In play, a state may count more than once toward the limit, and the endless state that's named may not be the first.
 
 ## Speed
-`combine`, and each draw of `sum_of`, visits every pair of outcomes. Summing 100 dice takes about 10 ms, and 1,000 dice, whose total weight has 779 digits, about 3 s. Weights grow with each draw, so if the outcomes do too, twice as many draws can take eight times as long. 2,000 flips of a 63% coin take about 1.5 s. A sum with few outcomes is quicker: whether a 1 in 10,000 event ever happens takes 0.1 s for 10,000 draws, and 10 s for 100,000.
+Problems of a board game's size take milliseconds. Larger ones slow down mostly because their weights grow long. The times here are rough, and leave out your own functions.
 
-Each call brings its answer to lowest terms, which is slow once the weights have thousands of digits. So a loop of 10,000 calls of `chain` or `combine` can take over a minute, even with two outcomes, and one that's twice as long eight times that. `sum_of` seldom reduces along the way, so use it where you can.
+- **Sums.** `combine`, and each draw of `sum_of`, visits every pair of outcomes. Summing 100 dice takes 10 ms and 1,000 take 3 s, since twice as many draws can take eight times as long. A sum that has only a few outcomes can make 100,000 draws in 10 s.
+- **Loops of calls.** Each call brings its answer to lowest terms. So a loop of 10,000 calls of `chain` or `combine` can take over a minute, even with two outcomes, and one that's twice as long eight times that. Use `sum_of` where you can.
+- **Wide chains.** `chain` holds all of its branches in memory at once, so 4,000 branches of 4,000 outcomes take 750 MB. If the draws are independent, `combine` does the same in 15 MB.
+- **Reading.** Reading one fraction is quick. But reading or printing a distribution, or listing its `probabilities()`, reduces each outcome's fraction, however few places you ask for. That takes 45 s for the heads in 10,000 flips of a biased coin, and 7 minutes for 20,000.
 
-`chain` holds all of its branches in memory at once. 4,000 branches of 4,000 outcomes take 750 MB, where `combine` takes under 15 MB, so use that if the draws are independent.
+The time that `endings` and `mean_total` take depends most on how long a game can last, and on how tangled the ways back to a state are:
 
-Reading a fraction with thousands of digits takes a few milliseconds at most, and a million places take 0.3 s. Reading a distribution, like printing it or listing its `probabilities()`, reduces each outcome's fraction, however few places you ask for. That takes 0.3 s for the sum of 1,000 dice, but 45 s for the heads in 10,000 flips of a 63% coin, and 7 minutes for 20,000.
-
-The time that `endings` and `mean_total` take depends on how tangled the ways back to a state are, and on how long the weights grow, more than on the number of states. These times leave out your own step, and are for each call:
-
-| Game | Unfinished states | Time |
+| The game | Takes about a second | Is slow |
 |-|-|-|
-| One that never goes back, such as a fight of 60 against 60 | 3,600 | 15 ms |
-| A fight of 300 against 300 | 90,000 | 0.5 s |
-| A fight of 1,000 against 1,000 | 1,000,000 | 6 s and 750 MB |
-| A race with one die | 30,000, or 100,000 | 1 s, or 9 s |
-| A monster with any number of hit points, and blows of 1 or 2 | 20,000, or 100,000 | 0.1 s, or 4 s |
-| The same, with blows of 1 to 6 | 20,000, or 100,000 | 1 s, or 30 s and 1.4 GB |
-| The mean length, if each round has a 1% chance of being the last | 10,000, or 100,000 | 0.1 s, or 14 s |
-| The endings of that game, if each records its round | 3,000, or 10,000 | 0.3 s, or 5 s |
-| One that goes back along one line, such as a biased walk | 1,000, or 100,000 | 10 ms, or 2 s |
-| One state leads to all the others, and each of those back to it | 20,000, or 100,000 | 1 s, or 40 s |
-| A fight in which one side can heal | 3,600 | 0.5 s |
-| Snakes and ladders, with a jump from every sixth square | 1,000, or 2,000 | 0.6 s, or 25 s |
-| A walk in all four directions on a square board | 900, or 2,500 | 2 s, or 50 to 90 s |
-| Each state leads to the next, and to two at random | 500, or 1,500 | 1 s, or 10 to 80 s |
-| Each state leads to all the others, as in genetic drift among 50 or 100 copies of a gene | 49, or 99 | 1 s, or 50 to 60 s |
+| It's short and never goes back, like a fight between two armies. | 100,000 states | A million take 6 s and 750 MB. |
+| It goes along one line, like a race, or keeps coming back to one state. | 20,000 states | 100,000 can take 40 s and 1.4 GB, and twice as many four times as long. |
+| It can wander anywhere, but each state leads to only a few others, like snakes and ladders. | 500 to 1,000 states | 1,500 to 2,500 can take 90 s. |
+| Each state leads to all the others, as in genetic drift. | 50 states | 100 take a minute. |
 
-So if play only goes forward or along one line, the time goes with the number of states times the number of steps that a game can last, since each step may lengthen the weights. On one track, with a few small weights in each step, 10,000 states take under a second and 100,000 up to half a minute, and twice as many can take four times as long. `endings` also needs a long weight for each ending, so 10,000 of those can take 20 s. About a thousand states are practical if play can wander anywhere but each state leads to only a few others. If each leads to all the others, the limit is about a hundred. Refusing a rule at a limit of a million takes 3 s and 500 MB.
+`endings` also keeps a long weight for each ending, so a long game with 10,000 endings can take 20 s. Refusing a rule at a limit of a million states takes 3 s and 500 MB.
 
 ## What's proved
-The odds:
+Stet's prover checks the statements below for every input, within the limits under "Where the proofs stop".
+
+These are about the odds:
 - Every distribution's probabilities total exactly one, and each listed outcome can happen. Weights and fractions are in lowest terms, and two fractions compare equal exactly when their values are the same.
 - `certain`, `uniform`, `weighted`, `of_entries`, `map`, `chain`, `combine`, `sum_of` and `given` give each outcome its exact probability. `probability`, `probabilities` and `expectation` give the exact fraction.
 - If the ordering is valid, or only leaves out a part, as one by a card's rank does, each outcome is listed once, and two distributions compare equal exactly when their odds are the same.
 - If the orderings are valid, chaining from or into a certain outcome adds nothing, and the two ways to group a chain give the same distribution whenever both succeed.
 - The orderings of the integers, Bool, Char and Text are valid. So are those of optionals, pairs, triples, lists and distributions, if those of their parts are. The ordering of fractions is valid for any three whose comparisons don't run out of memory.
 
-Failures, in the calls other than `endings` and `mean_total`:
+These are about failures, in the calls other than `endings` and `mean_total`:
 - Weights are refused exactly when one is negative or none is positive. The failure says which, and has the position of the first negative weight.
 - If your function fails on an outcome that can happen, the call fails with one of that function's failures. Otherwise it succeeds, except that `given` fails with `Impossible` if no outcome meets the condition.
 - `add_ints` and `to_ints` give the exact answer if it fits, and fail if it doesn't. So `combine` and `sum_of` with `add_ints` fail exactly when a total that can happen doesn't fit in an Int.
-- If the orderings are valid, each of these calls in the first table ends, and doesn't panic.
+- If the orderings are valid, each call in the first table, other than those two, ends, and doesn't panic.
 
-Playing a rule to its end:
+These are about playing a rule to its end:
 - The endings, the mean total and the chance of never ending are exact. That is, each agrees with any solution of the game's equations, which say that taking the first step by hand changes nothing.
 - `endings` lists only finished states that can be reached.
 - You only get an answer if the unfinished states fit in the limit, none of your functions fails on a state that it may see, and a finished state can be reached from wherever play can go.
@@ -204,27 +199,30 @@ Playing a rule to its end:
 - Any other failure is one of your functions' own, and only comes if one fails on a state that it may see.
 - Both calls end, however many states a finite rule has. That doesn't say how soon.
 
-Reading an answer:
+These are about reading an answer:
 - `as_decimal` and `as_percentage` give the sign and the true digits of the exact value, up to the last place that you asked for. A figure has no mark exactly when it's the exact value. A better chance never has lower digits than a worse one, and no chance has digits below 0% or above 100%. Both calls end, and don't panic.
 
-The claims about one call are on its function, and the rest are in proved.stet. rules.stet defines the terms of those about play, and figures.stet of those about reading.
+The claims about one call are on its function, and the rest are in proved.stet. terms.stet defines the terms of those about the odds, rules.stet of those about play, and figures.stet of those about reading.
 
 ### Where the proofs stop
-- They're for an arbitrary outcome type, with each of your functions given as an arbitrary finite table of results and failures. That leaves out a rule with infinitely many states, a function that has effects, and a function or an ordering that panics or never returns.
+- The proofs are for an arbitrary outcome type, with each of your functions given as an arbitrary finite table of results and failures. That leaves out a rule with infinitely many states, a function that has effects, and a function or an ordering that panics or never returns.
 - They leave out a function that passes on `Impossible`, `TooManyStates` or `MayNeverEnd` from a call of its own. That failure looks like the outer call's, but it's about the inner one, and so are its chance and its state.
 - They take equal outcomes to be identical. That leaves out a type that holds a float, a Set or a Map, or has its own `equals`.
 - They don't rule out running out of memory, or out of stack where `big` multiplies or divides, and they rely on the claims of `big` and std. A negative number of draws or of places, or a negative limit, panics before the call begins.
 - Nothing proves that your own ordering is valid. That each outcome comes before the next, without a tie, is checked on every call.
 
 ### What's only tested
-- Printing, and the text of each failure.
-- That `as_percentages`, `as_listed_percentages` and `as_listed_fractions` put each outcome beside its chance. They're only proved to end without a panic, and only for outcomes that are Ints or optional Ints.
-- Speed. test/reducing_speed.stet times how long lowest terms take, test/long_sums.stet times sums, test/large_games.stet and test/forward_games.stet time play, and test/long_figures.stet times reading.
-- That `endings` and `mean_total` don't panic, and that the limit stops a rule with infinitely many states.
-- That their answers from different starting states obey the first-step rule among themselves, and that every finished state that can be reached is listed. Both follow from what's proved, since the true odds solve the game's equations, but the prover doesn't check that they do.
-- That your functions see no other states in play, and see each only once.
-- Which way the orderings go, such as that none comes first.
-- That regrouping a chain doesn't change whether it fails.
-- Outcomes that hold a float, a Set or a Map or have their own `equals`, and a function that has an effect. test/awkward_outcomes.sh runs one small program with those, and checks that its author could release it.
+These statements are tested, but not proved:
+- Distributions, fractions and failures print as they're shown here.
+- `as_percentages`, `as_listed_percentages` and `as_listed_fractions` put each outcome beside its chance. They're only proved to end without a panic, and only for outcomes that are Ints or optional Ints.
+- Large sums, games and figures come in reasonable time. The scripts in test/ time some of each.
+- `endings` and `mean_total` don't panic, and the limit stops a rule with infinitely many states.
+- Their answers from different starting states obey the first-step rule among themselves, and every finished state that can be reached is listed. Both follow from what's proved, since the true odds solve the game's equations, but the prover doesn't check that they do.
+- In play, your functions see only the states that they may, and see each only once.
+- An inner call's refusal is passed on unchanged.
+- The orderings go the usual way, with none first.
+- Regrouping a chain doesn't change whether it fails.
+- The calls work for outcomes that hold a float, a Set or a Map or have their own `equals`, and for a function that has an effect. test/awkward_outcomes.sh runs one small program with those, and checks that its author could release it.
+- The three programs on this page print what their comments say.
 
 Most of the tests compare the package with a model that counts equally likely tickets, for Ints and for other types of outcome. Those of play compare it with Cramer's rule on generated games, and those of reading with long division.
