@@ -188,7 +188,7 @@ These are about failures, in the calls other than `endings` and `mean_total`:
 - Weights are refused exactly when one is negative or none is positive. The failure says which, and has the position of the first negative weight.
 - If your function fails on an outcome that can happen, the call fails with one of that function's failures. Otherwise it succeeds, except that `given` fails with `Impossible` if no outcome meets the condition.
 - `add_ints` and `to_ints` give the exact answer if it fits, and fail if it doesn't. So `combine` and `sum_of` with `add_ints` fail exactly when a total that can happen doesn't fit in an Int.
-- If the orderings are valid, each call in the first table, other than those two, ends, and doesn't panic.
+- If the orderings are valid, each call in the first table, apart from `endings` and `mean_total`, ends and doesn't panic.
 
 These are about playing a rule to its end:
 - The endings, the mean total and the chance of never ending are exact. That is, each agrees with any solution of the game's equations, which say that taking the first step by hand changes nothing.
