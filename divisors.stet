@@ -121,11 +121,6 @@ pub proof fn gcd_divides_both(a: Int, b: Int) {
   if b > 0 { gcd_divides_both(b, a % b) }
 }
 
-pub proof fn dividing_is_transitive(a: Int, b: Int, c: Int) {
-  require divides(a, b), divides(b, c)
-  claim divides(a, c)
-}
-
 pub proof fn gcd_scales(a: Int, b: Int, factor: Int) {
   require a >= 0, b >= 0, factor > 0
   decreases b

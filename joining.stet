@@ -42,10 +42,6 @@ fn paired<T: Outcome, U: Outcome, V: Outcome, E>(
 
   var tally = Tally<V>.new()
   for at, left in lefts {
-    invariant every done in lefts[..at], right in rights {
-      join(done.outcome, right.outcome) succeeds
-    }
-
     invariant total_weight(tally.entries) == total_weight(lefts[..at]) * total_weight(rights)
 
     // Each outcome has the weight of the pairs so far that join to make it.

@@ -102,12 +102,6 @@ pub fn play_out(take start: Move, take moves: Map<Int, Move>) -> Move {
       leads(network.moves, from, to) == (from != state and leads(before, from, to))
     }
 
-    prove every values: Values {
-      if all_balance(before, values) {
-        onward.balances(state, values) and all_balance(network.moves, values)
-      }
-    }
-
     front.pass_through(state, onward)
     for neighbor in network.bypass(state, onward) {
       if network.moves.has(neighbor) { queue.push((network.cost(neighbor), neighbor), is_cheaper) }

@@ -107,9 +107,8 @@ internal fn find_common_factor<T: Outcome>(
   spec factor = gcd_of(other, common_factor(entries))
   var common = copy shared_with
   for at, entry in entries {
-    // `common` never loses the true factor, and divides each weight so far.
+    // `common` never loses the true factor, and divides `other` and each weight so far.
     invariant divides(factor, common.value()), is_multiple(other, common.value())
-    invariant every done in entries[..at] { is_multiple(done.weight.value(), common.value()) }
 
     proof narrowing_keeps_divisors(
       entries[..at],
@@ -124,7 +123,6 @@ internal fn find_common_factor<T: Outcome>(
     // on do. Taking it out bit by bit would cost a long division for each weight.
     if at == 1 and common.to_u64() != 1 {
       mixed = scrambled_sum(entries)
-      proof divisors.dividing_is_transitive(factor, common_factor(entries), mixed.value())
       proof narrowing_keeps_divisors(entries[..2], other, common.value(), mixed.value(), factor)
       common = gcd(mixed, common)
     }

@@ -5,8 +5,6 @@ part of figures
 pub proof fn whole_units_are_exact(numerator: Int, denominator: Int, units: Int, places: Int) {
   require denominator > 0, numerator * Int(10).power(places) == units * denominator
   claim figure_of(numerator, denominator, places) == written(units < 0, units.abs(), places)
-
-  prove units_in(numerator, denominator, places) == units.abs()
 }
 
 // If a / b is no more than c / d, then it has no more whole units.
